@@ -1,0 +1,31 @@
+// What a kernel returned for one input, and the section of the report that it belongs in.
+import half { F16 }
+import ./ulp
+
+pub type Section = normal | zeros | subnormals | infinities | nans | overflow
+
+pub data Measurement { input: F16, expected: F16, returned: F16 }
+
+pub fn Measurement.error(self) -> ulp.Error { ulp.error(@returned, @expected) }
+
+// What was returned plays no part, so an input is in the same section for all of a function's
+// kernels.
+pub fn Measurement.section(self) -> Section {
+  // No edge case is counted as normal, and nothing normal is counted as an edge case.
+  claim (result == :normal) == (ulp.is_normal(@input) and ulp.is_normal(@expected))
+
+  section_for(ulp.class_of(@input), ulp.class_of(@expected))
+}
+
+// No reference has a pole away from zero, so an infinity from any other number is an overflow.
+table section_for(input: ulp.Class, expected: ulp.Class) -> Section {
+  :nan       | _          => :nans
+  :infinity  | _          => :infinities
+  :zero      | _          => :zeros
+  _          | :nan       => :nans
+  _          | :infinity  => :overflow
+  :subnormal | _          => :subnormals
+  :normal    | :subnormal => :subnormals
+  :normal    | :zero      => :zeros
+  :normal    | :normal    => :normal
+}
