@@ -1,0 +1,11 @@
+test "every kernel runs on every pattern, in order" {
+  measurements = Sweep.of(each(Kernel.all)).measurements()
+  expect measurements.map(each => Int(each.input.bits())) == List.filled_by(65_536, bits => bits)
+}
+
+test "a measurement has the kernel's answer and the right one" {
+  at_four = Sweep.of(:sigmoid_hard).measurements()[0x4400]
+  expect at_four.input.to_f32() == 4.0
+  expect at_four.returned.to_f32() == 1.0
+  expect at_four.expected.to_f32() == 2011.0 / 2048.0
+}
