@@ -5,7 +5,7 @@ import ./reference { Function }
 
 pub table Kernel | function: Function | description: Str {
   exp_single     | :exp               | "a degree 4 polynomial, in single precision"
-  exp_half       | :exp               | "a degree 3 polynomial, in half precision, with no subnormal results"
+  exp_half       | :exp               | "a degree 3 polynomial, in half precision, that flushes tiny results"
   exp_bits       | :exp               | "Schraudolph's trick: one multiply-add makes the result's bits"
   rsqrt_single   | :rsqrt             | "a magic constant and three Newton steps, in single precision"
   rsqrt_half     | :rsqrt             | "a square root and a division, in half precision"
@@ -14,6 +14,9 @@ pub table Kernel | function: Function | description: Str {
   sigmoid_half   | :sigmoid           | "1 / (1 + exp(-x)), in half precision"
   sigmoid_hard   | :sigmoid           | "the line x / 4 + 1 / 2, clamped between 0 and 1"
 }
+
+// The name as the command line spells it.
+pub fn Kernel.title(self) -> Text { @name.replace("_", "-") }
 
 pub fn Kernel.apply(self, input: F16) -> F16 {
   x = input.to_f32()

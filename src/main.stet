@@ -3,23 +3,29 @@ import cli
 import io
 import unicode
 import ./kernels { Kernel }
+import ./render
+import ./sweep { Sweep }
 
 // Runs a half-float kernel on all 65,536 inputs, and reports its errors in units in the last place.
 type Command =
-  | list  // list the built-in kernels
+  | list                   // list the built-in kernels
+  | check(kernel: Kernel)  // run a kernel, and print its report
 
 Command is cli.Cli
 
 const exit_trouble: u8 = 2
 
 fn list_kernels() {
-  rows: List<List<Text>> = Kernel.all.map(kernel => ["{kernel.name}", "{kernel.description}"])
+  rows: List<List<Text>> = Kernel.all.map(kernel => [kernel.title(), "{kernel.description}"])
   io.write_stdout(unicode.format_table(rows, []))
 }
+
+fn check_kernel(kernel: Kernel) { io.write_stdout(render.report_text(Sweep.of(kernel))) }
 
 fn run(command: Command) -> u8 {
   match command {
     :list => list_kernels()
+    :check(kernel) => check_kernel(kernel)
   }
 
   0

@@ -18,7 +18,7 @@ pub fn Sweep.of(kernel: Kernel) -> Sweep {
   }
 
   results = List.filled_by(pattern_count, bits => kernel.apply(F16.from_bits(u16(bits))).bits())
-  Sweep { kernel: kernel.name, function: kernel.function, results }
+  Sweep { kernel: kernel.title(), function: kernel.function, results }
 }
 
 // Sets each result beside its correctly rounded value.

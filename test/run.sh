@@ -19,7 +19,10 @@ expect_text() {
 }
 
 expect_exit 0 "$PROGRAM" list
-expect_text out exp_single
+expect_text out exp-single
+
+expect_exit 0 "$PROGRAM" check exp-half
+expect_text out 'Worst error: 716 ulp, in subnormals'
 
 expect_exit 0 "$PROGRAM" --help
 expect_text out usage

@@ -1,0 +1,83 @@
+// Writes a report as text for the terminal.
+import half { F16 }
+import ./measurement { Measurement, Section }
+import ./report { Bucket, Report, Tally, nan_bucket }
+import ./sweep { Sweep }
+import ./ulp
+
+const bar_width = 40
+
+fn error_text(error: ulp.Error) -> Text {
+  match error {
+    :ulps(steps) => "{steps.with_commas()} ulp"
+    :nan_mismatch => "NaN mismatch"
+  }
+}
+
+// The bits come first, since they're exact and tell one NaN from another.
+fn half_text(x: F16) -> Text {
+  value = x.to_f32()
+  is_negative_zero = x.bits() == 0x8000  // It would print as 0.
+  "0x{Int(x.bits()).hex(4)} ({if is_negative_zero { "-0" } else { "{value}" }})"
+}
+
+fn measurement_text(measured: Measurement) -> Text {
+  "input {half_text(measured.input)}, returned {half_text(measured.returned)}, "
+    + "expected {half_text(measured.expected)}"
+}
+
+fn bucket_label(bucket: Bucket) -> Text {
+  if bucket == nan_bucket { return error_text(:nan_mismatch) }
+  if bucket <= 1 { return "{bucket} ulp" }
+  low = 1 << (bucket - 1)
+  "{low.with_commas()}-{(2 * low - 1).with_commas()} ulp"
+}
+
+// Leaves out the empty buckets. A bar is rounded up, so that even one input shows.
+fn histogram_text(tally: Tally) -> Text {
+  var text = ""
+  for bucket, count in tally.histogram {
+    if count == 0 { continue }
+    bar = "#".repeat((count * bar_width).ceil_div(tally.count))
+    text.add("  {bucket_label(bucket).pad_start(17)}  {count.with_commas().pad_start(6)}  {bar}\n")
+  }
+
+  text
+}
+
+fn section_text(section: Section, tally: Tally) -> Text {
+  heading = "{section.name}: {tally.count.with_noun("input", "inputs")}"
+  worst = tally.worst else return "{heading}\n"
+  if worst.error() == :ulps(0) { return "{heading}, all correct\n{histogram_text(tally)}" }
+
+  "{heading}, worst {error_text(worst.error())}\n"
+    + "  {measurement_text(worst)}\n"
+    + histogram_text(tally)
+}
+
+fn worst_text(sweep: Sweep, worst: Measurement) -> Text {
+  if worst.error() == :ulps(0) {
+    return "Worst error: 0 ulp. Every result is correctly rounded.\n"
+  }
+
+  """
+    Worst error: {error_text(worst.error())}, in {worst.section().name}
+      input      {half_text(worst.input)}
+      returned   {half_text(worst.returned)}
+      expected   {half_text(worst.expected)}
+      reference  {sweep.function.reference(worst.input)}
+
+    """
+}
+
+pub fn report_text(sweep: Sweep) -> Text {
+  summary = Report.of(sweep.measurements())
+  worst = summary.worst else panic("a sweep has measurements")
+  var text = "{sweep.kernel}: {sweep.function.name} on all 65,536 inputs\n\n"
+  text.add(worst_text(sweep, worst))
+  for section in Section.all {
+    text.add("\n{section_text(section, summary.tally(section))}")
+  }
+
+  text
+}
