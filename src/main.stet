@@ -8,10 +8,15 @@ import ./sweep { Sweep }
 
 // Runs a half-float kernel on all 65,536 inputs, and reports its errors in units in the last place.
 type Command =
-  | list                   // list the built-in kernels
-  | check(kernel: Kernel)  // run a kernel, and print its report
+  | list                                 // list the built-in kernels
+  | check(kernel: Kernel, CheckOptions)  // run a kernel, and print its report
+
+data CheckOptions {
+  save: cli.File?,  // also save the report as JSON, with every result
+}
 
 Command is cli.Cli
+CheckOptions is cli.Cli { save as "--save FILE" }
 
 const exit_trouble: u8 = 2
 
@@ -20,12 +25,17 @@ fn list_kernels() {
   io.write_stdout(unicode.format_table(rows, []))
 }
 
-fn check_kernel(kernel: Kernel) { io.write_stdout(render.report_text(Sweep.of(kernel))) }
+// It saves first, so that a closed pipe can't cost the user the file.
+fn check_kernel(kernel: Kernel, save_to: Path?) {
+  sweep = Sweep.of(kernel)
+  if save_to is some(path) { io.save(path, sweep.encode()) }
+  io.write_stdout(render.report_text(sweep))
+}
 
 fn run(command: Command) -> u8 {
   match command {
     :list => list_kernels()
-    :check(kernel) => check_kernel(kernel)
+    :check(kernel, options) => check_kernel(kernel, options.save?.path())
   }
 
   0

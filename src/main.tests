@@ -1,5 +1,5 @@
 // These tests run the real main on a simulated machine.
-import server/scenarios { CommandResult, run_command }
+import server/scenarios { CommandResult, read_file, run_command }
 
 fn with_tool(scene: fn()) { scenarios.run(main, autostart: false, scene) }
 
@@ -66,5 +66,21 @@ test "an unknown kernel is refused" with scenarios {
     refused = run_command("check cosine")
     expect refused.exit_code == 2
     expect refused.stderr.starts_with("ulpcheck: KERNEL has to be one of exp-single, ")
+  })
+}
+
+test "--save keeps every result, and prints the same report" with scenarios {
+  with_tool(() => {
+    expect run_command("check exp-half --save a.json") == run_command("check exp-half")
+    expect read_file("a.json") == Sweep.of(:exp_half).encode()
+  })
+}
+
+test "a report that can't be saved is an error" with scenarios {
+  with_tool(() => {
+    expect run_command("check exp-half --save nowhere/a.json") == CommandResult {
+      exit_code: 2,
+      stderr: "ulpcheck: \"nowhere/a.json\": no such file or folder\n",
+    }
   })
 }

@@ -1,5 +1,6 @@
 // What a kernel returned for every one of the 65,536 inputs.
 import half { F16 }
+import json { Json }
 import ./kernels { Kernel }
 import ./measurement { Measurement }
 import ./reference { Function }
@@ -7,9 +8,13 @@ import ./reference { Function }
 pub const pattern_count = 65_536
 
 // The bits of each result, indexed by the bits of its input.
-pub type Results = List<u16> where it.size == pattern_count
+pub type Results = List<u16> where it.size == pattern_count, "must have 65,536 entries"
 
+// This is what a saved report holds, since all of the report follows from it. The kernel is only a
+// name, so that a report outlives the code that made it.
 pub data Sweep { kernel: Text, function: Function, results: Results }
+
+Sweep is Json { is_saved = true }
 
 pub fn Sweep.of(kernel: Kernel) -> Sweep {
   claim result.function == kernel.function
@@ -36,3 +41,11 @@ pub fn Sweep.measurements(self) -> List<Measurement> {
     Measurement { input, expected, returned: F16.from_bits(@results[bits]) }
   })
 }
+
+pub fn Sweep.encode(self) -> Text {
+  claim json.try_decode<Sweep>(result) == self
+
+  json.encode(self)
+}
+
+pub fn Sweep.decode(saved: [u8]) -> Sweep { json.decode_saved<Sweep>(saved) }

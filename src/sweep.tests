@@ -9,3 +9,21 @@ test "a measurement has the kernel's answer and the right one" {
   expect at_four.returned.to_f32() == 1.0
   expect at_four.expected.to_f32() == 2011.0 / 2048.0
 }
+
+test "a saved sweep reads back the same" {
+  sweep = Sweep.of(each(Kernel.all))
+  expect Sweep.decode(sweep.encode()) == sweep
+}
+
+test "a damaged sweep is refused" {
+  saved = Sweep.of(:exp_half).encode()
+  damaged = each(
+    "",
+    saved.first_bytes(saved.size - 1),
+    saved.replace("[15360,", "["),
+    saved.replace("[15360,", "[15360,15360,"),
+    saved.replace("[15360,", "[65536,"),
+    saved.replace(`"exp"`, `"cos"`),
+  )
+  expect Sweep.decode(damaged) fails json.Error { .. }
+}
