@@ -1,5 +1,5 @@
 // These tests run the real main on a simulated machine.
-import server/scenarios { CommandResult, read_file, run_command }
+import server/scenarios { CommandResult, read_file, run_command, write_file }
 
 fn with_tool(scene: fn()) { scenarios.run(main, autostart: false, scene) }
 
@@ -82,5 +82,74 @@ test "a report that can't be saved is an error" with scenarios {
       exit_code: 2,
       stderr: "ulpcheck: \"nowhere/a.json\": no such file or folder\n",
     }
+  })
+}
+
+// Saves rsqrt-single's perfect results as good.json, and the same with two faults as bad.json.
+fn write_good_and_bad() {
+  var sweep = Sweep.of(:rsqrt_single)
+  write_file("good.json", sweep.encode())
+  sweep.kernel = "patched"
+  sweep.results[0x4400] = 0x3803
+  sweep.results[0x7c00] = 0x7e00
+  write_file("bad.json", sweep.encode())
+}
+
+test "compare lists the inputs that got worse, worst first, and exits with 1" with scenarios {
+  stdout = """
+    rsqrt: from rsqrt-single to patched
+
+    section     worst before     worst now  better  worse
+    normal             0 ulp         3 ulp       0      1
+    zeros              0 ulp         0 ulp       0      0
+    subnormals         0 ulp         0 ulp       0      0
+    infinities         0 ulp  NaN mismatch       0      1
+    nans               0 ulp         0 ulp       0      0
+    overflow               -             -       0      0
+
+    Regression: 2 inputs got worse.
+      0 ulp -> NaN mismatch: input 0x7c00 (Infinity), returned 0x7e00 (NaN), expected 0x0000 (0)
+      0 ulp -> 3 ulp: input 0x4400 (4), returned 0x3803 (0.50146484), expected 0x3800 (0.5)
+
+    """
+  with_tool(() => {
+    write_good_and_bad()
+    expect run_command("compare good.json bad.json") == CommandResult { exit_code: 1, stdout }
+  })
+}
+
+test "compare exits with 0 if inputs only got better" with scenarios {
+  with_tool(() => {
+    write_good_and_bad()
+    mended = run_command("compare bad.json good.json")
+    expect mended.exit_code == 0
+    expect mended.stdout.contains("normal             3 ulp      0 ulp       1      0\n")
+    expect mended.stdout.ends_with("\nNo regression: no input got worse.\n")
+  })
+}
+
+fn refusal(message: Str) -> CommandResult {
+  CommandResult { exit_code: 2, stderr: "ulpcheck: {message}\n" }
+}
+
+test "compare exits with 2 if it can't compare" with scenarios {
+  with_tool(() => {
+    write_good_and_bad()
+    write_file("exp.json", Sweep.of(:exp_half).encode())
+    write_file("short.json", `{"kernel":"k","function":"rsqrt","results":[1]}`)
+    expect run_command("compare good.json exp.json")
+      == refusal("can't compare a report on rsqrt with one on exp")
+    expect run_command("compare good.json short.json")
+      == refusal(`"short.json" isn't a saved report: "results": must have 65,536 entries`)
+    expect run_command("compare gone.json good.json")
+      == refusal(`"gone.json": no such file or folder`)
+  })
+}
+
+test "a kernel's name in a file can't control the terminal" with scenarios {
+  with_tool(() => {
+    write_file("odd.json", Sweep { ..Sweep.of(:exp_half), kernel: "a\u{1b}[2J\nb" }.encode())
+    heading = run_command("compare odd.json odd.json").stdout.lines()[0]
+    expect heading.ends_with("b") and not heading.has(0x1b)
   })
 }

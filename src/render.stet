@@ -1,11 +1,15 @@
-// Writes a report as text for the terminal.
+// Writes reports and comparisons as text for the terminal.
 import half { F16 }
+import printf
+import unicode
+import ./comparison { Change, Comparison }
 import ./measurement { Measurement, Section }
 import ./report { Bucket, Report, Tally, nan_bucket }
 import ./sweep { Sweep }
 import ./ulp
 
 const bar_width = 40
+const listed_regressions = 10
 
 fn error_text(error: ulp.Error) -> Text {
   match error {
@@ -80,4 +84,56 @@ pub fn report_text(sweep: Sweep) -> Text {
   }
 
   text
+}
+
+fn worst_cell(tally: Tally) -> Text {
+  if tally.worst is some(worst) { error_text(worst.error()) } else { "-" }
+}
+
+fn count_cell(changes: [Change], section: Section) -> Text {
+  changes.count(change => change.after.section() == section).with_commas()
+}
+
+fn sections_table(earlier: Sweep, later: Sweep, comparison: Comparison) -> Text {
+  before = Report.of(earlier.measurements())
+  after = Report.of(later.measurements())
+  var rows: List<List<Text>> = [["section", "worst before", "worst now", "better", "worse"]]
+  for section in Section.all {
+    rows.push([
+      section.name,
+      worst_cell(before.tally(section)),
+      worst_cell(after.tally(section)),
+      count_cell(comparison.better, section),
+      count_cell(comparison.worse, section),
+    ])
+  }
+
+  unicode.format_table(rows, [:left, :right, :right, :right, :right])
+}
+
+fn verdict_text(comparison: Comparison) -> Text {
+  if not comparison.is_regression() { return "No regression: no input got worse.\n" }
+
+  var worse = copy comparison.worse
+  worse.sort_with((a, b) => a.after.error().exceeds(b.after.error()))
+  var text = "Regression: {worse.size.with_noun("input", "inputs")} got worse.\n"
+  for change in worse.first_items(listed_regressions) {
+    text.add("  {error_text(change.before.error())} -> {error_text(change.after.error())}: ")
+    text.add("{measurement_text(change.after)}\n")
+  }
+
+  unlisted = worse.size - listed_regressions
+  if unlisted > 0 {
+    text.add("  and {unlisted.with_commas()} more, with no larger errors\n")
+  }
+
+  text
+}
+
+pub fn comparison_text(earlier: Sweep, later: Sweep, comparison: Comparison) -> Text {
+  // The kernels' names come from files.
+  names = printf.replace_control_chars("from {earlier.kernel} to {later.kernel}")
+  "{later.function.name}: {names}\n\n"
+    + "{sections_table(earlier, later, comparison)}\n"
+    + verdict_text(comparison)
 }

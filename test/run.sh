@@ -26,3 +26,11 @@ expect_text out 'Worst error: 716 ulp, in subnormals'
 
 expect_exit 0 "$PROGRAM" --help
 expect_text out usage
+
+expect_exit 0 "$PROGRAM" check exp-single --save single.json
+expect_exit 0 "$PROGRAM" check exp-half --save half.json
+expect_exit 0 "$PROGRAM" compare single.json single.json
+expect_exit 1 "$PROGRAM" compare single.json half.json
+expect_text out 'Regression: 8,617 inputs got worse.'
+expect_text out 'and 8,607 more'
+expect_exit 2 "$PROGRAM" compare single.json missing.json
