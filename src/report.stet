@@ -38,7 +38,31 @@ const section_count = Section.all.size
 
 pub type Report { pub readonly worst: Measurement?, tallies: [Tally; section_count] }
 
+spec fn covers(worst: Measurement?, other: Measurement) -> Bool {
+  worst is some(held) and not other.error().exceeds(held.error())
+}
+
 pub fn Report.of(measurements: [Measurement]) -> Report {
+  // Each measurement is counted in its own section, and in no other.
+  claim every section: Section {
+    result.tally(section).count == measurements.count(m => m.section() == section)
+  }
+
+  claim result.tallies.sum(tally => tally.count) == measurements.size
+  claim every tally in result.tallies { tally.histogram.sum() == tally.count }
+
+  // No error is above the worst one, overall or in its section.
+  claim every m in measurements { covers(result.worst, m) }
+  claim every m in measurements { covers(result.tally(m.section()).worst, m) }
+
+  // The worst ones were really measured.
+  claim if result.worst is some(worst) { measurements.has(worst) }
+  claim every section: Section {
+    if result.tally(section).worst is some(worst) {
+      measurements.has(worst) and worst.section() == section
+    }
+  }
+
   var report = Report { worst: none, tallies: [Tally {}; section_count] }
   for next in measurements {
     report.worst = worse_of(report.worst, next)
