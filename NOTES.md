@@ -11,3 +11,13 @@
 3. Each of the 65,536 patterns is run, and is counted in exactly one section. No edge case is counted as normal.
 4. The worst error reported is never below any measured error, and the input shown really has that error.
 5. A comparison never passes if an input has got worse, and never fails if none has.
+
+## Other rules
+- An input that's a zero, an infinity or a NaN is counted in that section, whatever its answer.
+- Any other input goes in the first of these that fits: nans if the right answer is a NaN, overflow if it rounds to infinity, subnormals if the input or the answer is subnormal, zeros if the answer rounds to zero, and otherwise normal. What the kernel returned never decides the section.
+- Infinity is one step beyond 65,504, so returning either in place of the other is 1 ulp.
+- The overall worst error covers the edge sections too. Of equal errors, the input with the lowest bit pattern is shown.
+- A histogram's buckets double in width, and empty ones aren't printed.
+- `check` exits with 0 however large the errors are.
+- `--save` replaces the file if it exists. The file is JSON, with `kernel`, `function` and `results`, which has the bits of each result in the order of the inputs' bits.
+- `compare` lists at most ten of the inputs that got worse, those with the largest errors now.
