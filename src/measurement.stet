@@ -6,7 +6,12 @@ pub type Section = normal | zeros | subnormals | infinities | nans | overflow
 
 pub data Measurement { input: F16, expected: F16, returned: F16 }
 
-pub fn Measurement.error(self) -> ulp.Error { ulp.error(@returned, @expected) }
+pub fn Measurement.error(self) -> ulp.Error {
+  // A report's claims are all in terms of this, so it has to measure the right pair.
+  claim result == ulp.error(@returned, @expected)
+
+  ulp.error(@returned, @expected)
+}
 
 // What was returned plays no part, so an input is in the same section for all of a function's
 // kernels.
