@@ -1,10 +1,8 @@
 // Compares two sweeps input by input. Comparing their summaries would miss an input that broke
 // while another was mended.
-import half { F16 }
 import ./measurement { Measurement }
 import ./reference { Function }
 import ./sweep { Sweep, pattern_count }
-import ./ulp
 
 // One input, as it was measured in each sweep.
 pub data Change { before: Measurement, after: Measurement }
@@ -17,16 +15,34 @@ DifferentFunctions is Shown {
   fn text(self) -> LogLine { "can't compare a report on {@earlier} with one on {@later}" }
 }
 
-spec fn error_at(sweep: Sweep, bits: Int) -> ulp.Error {
-  expected = sweep.function.correctly_rounded(F16.from_bits(u16(bits)))
-  ulp.error(F16.from_bits(sweep.results[bits]), expected)
+// Every input, in the order of its bits.
+pub spec fn all_changes(earlier: Sweep, later: Sweep) -> [Change] {
+  range_list(0, 65_536).map(bits => Change { before: earlier.at(bits), after: later.at(bits) })
+}
+
+pub spec fn got_better(change: Change) -> Bool {
+  change.before.error().exceeds(change.after.error())
+}
+
+pub spec fn got_worse(change: Change) -> Bool {
+  change.after.error().exceeds(change.before.error())
+}
+
+pub spec fn has_regression(earlier: Sweep, later: Sweep) -> Bool {
+  any bits in 0..65_536 { later.at(bits).error().exceeds(earlier.at(bits).error()) }
 }
 
 pub fn Comparison.of(earlier: Sweep, later: Sweep) -> Comparison {
   claim fails == (earlier.function != later.function)
+  claim if succeeds { result.is_regression() == has_regression(earlier, later) }
+
+  // Each list has every input whose error moved that way, by any amount, once and in order.
   claim if succeeds {
-    result.is_regression()
-      == any bits in 0..65_536 { error_at(later, bits).exceeds(error_at(earlier, bits)) }
+    result.better == all_changes(earlier, later).filter(got_better)
+  }
+
+  claim if succeeds {
+    result.worse == all_changes(earlier, later).filter(got_worse)
   }
 
   if earlier.function != later.function {
@@ -37,6 +53,7 @@ pub fn Comparison.of(earlier: Sweep, later: Sweep) -> Comparison {
   after = later.measurements()
   changes =
     List.filled_by(pattern_count, bits => Change { before: before[bits], after: after[bits] })
+  prove changes == all_changes(earlier, later)
   Comparison {
     better: changes.filter(change => change.before.error().exceeds(change.after.error())),
     worse: changes.filter(change => change.after.error().exceeds(change.before.error())),

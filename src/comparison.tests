@@ -21,6 +21,16 @@ test "an input that broke isn't hidden by one that was mended" {
   expect inputs(comparison.worse) == [0x4400]
 }
 
+test "an error that shrinks is better, and one that grows is worse, even if neither is 0" {
+  // The right answer is 0x3c00, so these are 1 and 5 ulp, 5 and 6 ulp, and 5 ulp and a NaN.
+  (near, far) = each((0x3c01, 0x3c05), (0x3c05, 0x3bfa), (0x3c05, 0x7e00))
+  (good, bad) = (rsqrt_except([(0x3c00, u16(near))]), rsqrt_except([(0x3c00, u16(far))]))
+  mended = Comparison.of(bad, good)
+  expect inputs(mended.better) == [0x3c00] and mended.worse == []
+  broken = Comparison.of(good, bad)
+  expect inputs(broken.worse) == [0x3c00] and broken.better == []
+}
+
 test "the first and the last pattern are compared, and only getting worse counts" {
   broken = rsqrt_except([(each(0x0000, 0xffff), 0x3c00)])
   expect Comparison.of(rsqrt_except([]), broken).is_regression()

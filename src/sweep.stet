@@ -26,6 +26,14 @@ pub fn Sweep.of(kernel: Kernel) -> Sweep {
   Sweep { kernel: kernel.title(), function: kernel.function, results }
 }
 
+// What a sweep says of one input. The claims on reports and comparisons are in these terms.
+pub spec fn Sweep.at(self, bits: Int) -> Measurement {
+  opaque
+  input = F16.from_bits(u16.wrap(bits))
+  returned = F16.from_bits(@results[input.bits()])
+  Measurement { input, expected: @function.correctly_rounded(input), returned }
+}
+
 // Sets each result beside its correctly rounded value.
 pub fn Sweep.measurements(self) -> List<Measurement> {
   claim result.size == 65_536
@@ -34,6 +42,8 @@ pub fn Sweep.measurements(self) -> List<Measurement> {
       and each.expected == @function.correctly_rounded(each.input)
       and each.returned.bits() == @results[bits]
   }
+
+  claim every bits, each in result { each == @at(bits) }
 
   List.filled_by(pattern_count, bits => {
     input = F16.from_bits(u16(bits))
