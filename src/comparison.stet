@@ -61,3 +61,21 @@ pub fn Comparison.of(earlier: Sweep, later: Sweep) -> Comparison {
 }
 
 pub fn Comparison.is_regression(self) -> Bool { not @worse.is_empty() }
+
+// The inputs that got worse and have the largest errors now, largest first.
+pub fn Comparison.largest_regressions(self, limit: Size) -> List<Change> {
+  claim result.size == min(limit, @worse.size)
+  claim every change in result { result.count_of(change) <= @worse.count_of(change) }
+  claim result.sorted((a, b) => a.after.error().exceeds(b.after.error()))
+
+  // Nothing that's left out has a larger error than one that's listed.
+  claim every other in @worse {
+    result.has(other)
+      or every listed in result { not other.after.error().exceeds(listed.after.error()) }
+  }
+
+  var worse = copy @worse
+  worse.sort_with((a, b) => a.after.error().exceeds(b.after.error()))
+  worse.truncate(limit)
+  worse
+}

@@ -46,3 +46,17 @@ test "another NaN payload, or the same error on the other side, is no change" {
 test "sweeps of different functions can't be compared" {
   expect Comparison.of(Sweep.of(:exp_half), Sweep.of(:rsqrt_half)) fails DifferentFunctions { .. }
 }
+
+test "the largest regressions come first, and of equal ones, the lowest input" {
+  // These are 1, 2, 1 and 2 ulp off, and a NaN mismatch.
+  later = rsqrt_except([
+    (0x3400, 0x4001),
+    (0x3c00, 0x3c02),
+    (0x4400, 0x3801),
+    (0x4c00, 0x3402),
+    (0xffff, 0),
+  ])
+  comparison = Comparison.of(rsqrt_except([]), later)
+  expect inputs(comparison.largest_regressions(2)) == [0xffff, 0x3c00]
+  expect inputs(comparison.largest_regressions(9)) == [0xffff, 0x3c00, 0x4c00, 0x3400, 0x4400]
+}

@@ -118,6 +118,25 @@ test "compare lists the inputs that got worse, worst first, and exits with 1" wi
   })
 }
 
+test "compare lists the ten largest errors, even if their inputs come last" with scenarios {
+  (broken, ending) = each(
+    (10, ""),
+    (11, "  and 1 more, with no larger errors\n"),
+    (25, "  and 15 more, with no larger errors\n"),
+  )
+  with_tool(() => {
+    var sweep = Sweep.of(:rsqrt_single)
+    write_file("good.json", sweep.encode())
+    for steps in 1..=broken { sweep.results[0x4000 + steps] += u16(steps) }
+    write_file("bad.json", sweep.encode())
+
+    stdout = run_command("compare good.json bad.json").stdout
+    listed = stdout.lines().filter(line => line.contains(" -> ")).map(line => "{line.cut(':').0}")
+    expect listed == List.filled_by(10, rank => "  0 ulp -> {broken - rank} ulp")
+    expect stdout.ends_with(")\n{ending}")
+  })
+}
+
 test "compare exits with 0 if inputs only got better" with scenarios {
   with_tool(() => {
     write_good_and_bad()

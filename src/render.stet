@@ -111,18 +111,36 @@ fn sections_table(earlier: Sweep, later: Sweep, comparison: Comparison) -> Text 
   unicode.format_table(rows, [:left, :right, :right, :right, :right])
 }
 
-fn verdict_text(comparison: Comparison) -> Text {
-  if not comparison.is_regression() { return "No regression: no input got worse.\n" }
+fn change_line(change: Change) -> Text {
+  "  {error_text(change.before.error())} -> {error_text(change.after.error())}: "
+    + "{measurement_text(change.after)}\n"
+}
 
-  var worse = copy comparison.worse
-  worse.sort_with((a, b) => a.after.error().exceeds(b.after.error()))
-  var text = "Regression: {worse.size.with_noun("input", "inputs")} got worse.\n"
-  for change in worse.first_items(listed_regressions) {
-    text.add("  {error_text(change.before.error())} -> {error_text(change.after.error())}: ")
-    text.add("{measurement_text(change.after)}\n")
+fn verdict_text(comparison: Comparison) -> Text {
+  claim if comparison.worse.is_empty() {
+    result == "No regression: no input got worse.\n"
+  } else {
+    result
+      == "Regression: "
+        + comparison.worse.size.with_noun("input", "inputs")
+        + " got worse.\n"
+        + comparison.largest_regressions(10).flat_map(change => change_line(change).bytes)
+        + if comparison.worse.size <= 10 {
+          ""
+        } else {
+          "  and "
+            + decimal_with_commas(comparison.worse.size - 10)
+            + " more, with no larger errors\n"
+        }
   }
 
-  unlisted = worse.size - listed_regressions
+  if not comparison.is_regression() { return "No regression: no input got worse.\n" }
+
+  listed = comparison.largest_regressions(listed_regressions)
+  var text = "Regression: {comparison.worse.size.with_noun("input", "inputs")} got worse.\n"
+  for change in listed { text.add(change_line(change)) }
+
+  unlisted = comparison.worse.size - listed.size
   if unlisted > 0 {
     text.add("  and {unlisted.with_commas()} more, with no larger errors\n")
   }
