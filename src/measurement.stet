@@ -19,6 +19,14 @@ pub fn Measurement.section(self) -> Section {
   // No edge case is counted as normal, and nothing normal is counted as an edge case.
   claim (result == :normal) == (ulp.is_normal(@input) and ulp.is_normal(@expected))
 
+  // A zero, an infinity or a NaN goes by the input. Any other input goes by its answer too.
+  spec is_ordinary = ulp.is_normal(@input) or ulp.is_subnormal(@input)
+  claim (result == :infinities) == ulp.is_infinite(@input)
+  claim (result == :nans) == (ulp.is_nan(@input) or (is_ordinary and ulp.is_nan(@expected)))
+  claim (result == :overflow) == (is_ordinary and ulp.is_infinite(@expected))
+  claim (result == :zeros)
+    == (ulp.is_zero(@input) or (ulp.is_normal(@input) and ulp.is_zero(@expected)))
+
   section_for(ulp.class_of(@input), ulp.class_of(@expected))
 }
 

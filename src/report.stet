@@ -10,6 +10,7 @@ pub type Bucket = Int where 0 <= it < bucket_count
 pub fn bucket_of(error: ulp.Error) -> Bucket {
   claim (result == 0) == (error == :ulps(0))
   claim (result == nan_bucket) == (error == :nan_mismatch)
+  claim if error is :ulps(steps) { (1 << result) / 2 <= steps < 1 << result }
 
   match error {
     :ulps(steps) => steps.bit_width()
@@ -50,6 +51,11 @@ pub fn Report.of(measurements: [Measurement]) -> Report {
 
   claim result.tallies.sum(tally => tally.count) == measurements.size
   claim every tally in result.tallies { tally.histogram.sum() == tally.count }
+  claim every section: Section {
+    every bucket, count in result.tally(section).histogram {
+      count == measurements.count(m => m.section() == section and bucket_of(m.error()) == bucket)
+    }
+  }
 
   // No error is above the worst one, overall or in its section.
   claim every m in measurements { covers(result.worst, m) }
@@ -61,6 +67,11 @@ pub fn Report.of(measurements: [Measurement]) -> Report {
     if result.tally(section).worst is some(worst) {
       measurements.has(worst) and worst.section() == section
     }
+  }
+
+  // Of equal errors, the first is the one that's kept.
+  claim if result.worst is some(worst) {
+    measurements.first_where(m => m.error() == worst.error()) == worst
   }
 
   var report = Report { worst: none, tallies: [Tally {}; section_count] }

@@ -20,6 +20,9 @@ pub type Error = ulps(Steps) | nan_mismatch
 pub spec fn exponent_field(x: F16) -> Int { Int(x.bits()) / 1024 % 32 }
 pub spec fn fraction_field(x: F16) -> Int { Int(x.bits()) % 1024 }
 pub spec fn is_nan(x: F16) -> Bool { exponent_field(x) == 31 and fraction_field(x) != 0 }
+pub spec fn is_infinite(x: F16) -> Bool { exponent_field(x) == 31 and fraction_field(x) == 0 }
+pub spec fn is_zero(x: F16) -> Bool { exponent_field(x) == 0 and fraction_field(x) == 0 }
+pub spec fn is_subnormal(x: F16) -> Bool { exponent_field(x) == 0 and fraction_field(x) != 0 }
 pub spec fn is_normal(x: F16) -> Bool { 1 <= exponent_field(x) <= 30 }
 
 // The number that x stands for, in units of 2^-24. For infinity the formula gives 65,536.
@@ -43,8 +46,8 @@ spec fn steps_up(low: F16, high: F16) -> Int {
 fn magnitude(x: F16) -> u16 { x.bits() & ~sign_bit }
 
 pub fn class_of(x: F16) -> Class {
-  claim (result == :zero) == (exponent_field(x) == 0 and fraction_field(x) == 0)
-  claim (result == :subnormal) == (exponent_field(x) == 0 and fraction_field(x) != 0)
+  claim (result == :zero) == is_zero(x)
+  claim (result == :subnormal) == is_subnormal(x)
   claim (result == :normal) == is_normal(x)
   claim (result == :nan) == is_nan(x)
 
