@@ -12,6 +12,12 @@ const bar_width = 40
 const listed_regressions = 10
 
 fn error_text(error: ulp.Error) -> Text {
+  claim if error is :ulps(steps) {
+    result == decimal_with_commas(steps) + " ulp"
+  } else {
+    result == "NaN mismatch"
+  }
+
   match error {
     :ulps(steps) => "{steps.with_commas()} ulp"
     :nan_mismatch => "NaN mismatch"
@@ -20,12 +26,16 @@ fn error_text(error: ulp.Error) -> Text {
 
 // The bits come first, since they're exact and tell one NaN from another.
 fn half_text(x: F16) -> Text {
+  claim result.starts_with("0x" + Int(x.bits()).hex(4) + " (")
+
   value = x.to_f32()
   is_negative_zero = x.bits() == 0x8000  // It would print as 0.
   "0x{Int(x.bits()).hex(4)} ({if is_negative_zero { "-0" } else { "{value}" }})"
 }
 
 fn measurement_text(measured: Measurement) -> Text {
+  claim result.starts_with("input " + half_text(measured.input))
+
   "input {half_text(measured.input)}, returned {half_text(measured.returned)}, "
     + "expected {half_text(measured.expected)}"
 }
@@ -50,6 +60,15 @@ fn histogram_text(tally: Tally) -> Text {
 }
 
 fn section_text(section: Section, tally: Tally) -> Text {
+  spec counted = section.name + ": " + tally.count.with_noun("input", "inputs")
+  claim match tally.worst {
+    none => result == counted + "\n"
+    some(worst) if worst.error() == :ulps(0) => result.starts_with(counted + ", all correct\n")
+    some(worst) => result.starts_with(
+      counted + ", worst " + error_text(worst.error()) + "\n  " + measurement_text(worst)
+    )
+  }
+
   heading = "{section.name}: {tally.count.with_noun("input", "inputs")}"
   worst = tally.worst else return "{heading}\n"
   if worst.error() == :ulps(0) { return "{heading}, all correct\n{histogram_text(tally)}" }
@@ -60,6 +79,17 @@ fn section_text(section: Section, tally: Tally) -> Text {
 }
 
 fn worst_text(sweep: Sweep, worst: Measurement) -> Text {
+  claim result.starts_with("Worst error: " + error_text(worst.error()))
+  claim worst.error() == :ulps(0)
+    or result.starts_with(
+      "Worst error: "
+        + error_text(worst.error())
+        + ", in "
+        + worst.section().name
+        + "\n  input      "
+        + half_text(worst.input)
+    )
+
   if worst.error() == :ulps(0) {
     return "Worst error: 0 ulp. Every result is correctly rounded.\n"
   }
@@ -74,16 +104,40 @@ fn worst_text(sweep: Sweep, worst: Measurement) -> Text {
     """
 }
 
-pub fn report_text(sweep: Sweep) -> Text {
-  summary = Report.of(sweep.measurements())
-  worst = summary.worst else panic("a sweep has measurements")
-  var text = "{sweep.kernel}: {sweep.function.name} on all 65,536 inputs\n\n"
-  text.add(worst_text(sweep, worst))
+fn title_text(sweep: Sweep) -> Text {
+  "{sweep.kernel}: {sweep.function.name} on all 65,536 inputs\n\n"
+}
+
+fn sections_text(summary: Report) -> Text {
+  claim result
+    == Section.all.flat_map(section => "\n" + section_text(section, summary.tally(section)).bytes)
+
+  var text = ""
   for section in Section.all {
     text.add("\n{section_text(section, summary.tally(section))}")
   }
 
   text
+}
+
+pub fn report_text(sweep: Sweep) -> Text {
+  // The input that's shown was really measured, and no input has a larger error.
+  claim any shown in 0..65_536 {
+    result
+        == title_text(sweep)
+          + worst_text(sweep, sweep.at(shown))
+          + sections_text(Report.of(sweep.measurements()))
+      and every bits in 0..65_536 { not sweep.at(bits).error().exceeds(sweep.at(shown).error()) }
+  }
+
+  summary = Report.of(sweep.measurements())
+  worst = summary.worst else panic("a sweep has measurements")
+  prove worst == sweep.at(Int(worst.input.bits()))
+  prove every bits in 0..65_536 { not sweep.at(bits).error().exceeds(worst.error()) } by {
+    prove sweep.measurements()[bits] == sweep.at(bits)
+  }
+
+  title_text(sweep) + worst_text(sweep, worst) + sections_text(summary)
 }
 
 fn worst_cell(tally: Tally) -> Text {
