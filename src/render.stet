@@ -141,6 +141,8 @@ pub fn report_text(sweep: Sweep) -> Text {
 }
 
 fn worst_cell(tally: Tally) -> Text {
+  claim if tally.worst is some(worst) { result == error_text(worst.error()) } else { result == "-" }
+
   if tally.worst is some(worst) { error_text(worst.error()) } else { "-" }
 }
 
@@ -148,7 +150,23 @@ fn count_cell(changes: [Change], section: Section) -> Text {
   changes.count(change => change.after.section() == section).with_commas()
 }
 
-fn sections_table(earlier: Sweep, later: Sweep, comparison: Comparison) -> Text {
+spec fn count_in(changes: [Change], section: Section) -> Int {
+  changes.count(change => change.after.section() == section)
+}
+
+fn table_rows(earlier: Sweep, later: Sweep, comparison: Comparison) -> List<List<Text>> {
+  // Each section has a row, and each figure is under its own heading.
+  claim result.size == 1 + Section.all.size
+  claim result[0] == ["section", "worst before", "worst now", "better", "worse"]
+  claim every section: Section {
+    result[1 + Int(section)] is [name, worst_before, worst_now, better, worse]
+      and name == section.name
+      and worst_before == worst_cell(Report.of(earlier.measurements()).tally(section))
+      and worst_now == worst_cell(Report.of(later.measurements()).tally(section))
+      and better == decimal_with_commas(count_in(comparison.better, section))
+      and worse == decimal_with_commas(count_in(comparison.worse, section))
+  }
+
   before = Report.of(earlier.measurements())
   after = Report.of(later.measurements())
   var rows: List<List<Text>> = [["section", "worst before", "worst now", "better", "worse"]]
@@ -162,10 +180,18 @@ fn sections_table(earlier: Sweep, later: Sweep, comparison: Comparison) -> Text 
     ])
   }
 
+  rows
+}
+
+fn table_text(rows: [List<Text>]) -> Text {
   unicode.format_table(rows, [:left, :right, :right, :right, :right])
 }
 
 fn change_line(change: Change) -> Text {
+  spec was = error_text(change.before.error())
+  spec now = error_text(change.after.error())
+  claim result.starts_with("  " + was + " -> " + now + ": input " + half_text(change.after.input))
+
   "  {error_text(change.before.error())} -> {error_text(change.after.error())}: "
     + "{measurement_text(change.after)}\n"
 }
@@ -203,9 +229,13 @@ fn verdict_text(comparison: Comparison) -> Text {
 }
 
 pub fn comparison_text(earlier: Sweep, later: Sweep, comparison: Comparison) -> Text {
+  claim result.ends_with(
+    table_text(table_rows(earlier, later, comparison)) + "\n" + verdict_text(comparison)
+  )
+
   // The kernels' names come from files.
   names = printf.replace_control_chars("from {earlier.kernel} to {later.kernel}")
   "{later.function.name}: {names}\n\n"
-    + "{sections_table(earlier, later, comparison)}\n"
+    + "{table_text(table_rows(earlier, later, comparison))}\n"
     + verdict_text(comparison)
 }
