@@ -3,7 +3,7 @@ import cli
 import io
 import json
 import unicode
-import ./comparison { Comparison }
+import ./comparison { Comparison, has_regression }
 import ./kernels { Kernel }
 import ./render
 import ./sweep { Sweep }
@@ -37,23 +37,71 @@ fn list_kernels() {
 
 // It saves first, so that a closed pipe can't cost the user the file.
 fn check_kernel(kernel: Kernel, save_to: Path?) {
+  claim if succeeds { io.printed() == render.report_text(Sweep.of(kernel)) }
+
+  // What's saved is the sweep that was reported on, in the file that was named.
+  claim before io.save(path, saved, _) { save_to == path and saved == Sweep.of(kernel).encode() }
+  claim if succeeds and save_to is not none { io.save returned _ }
+
   sweep = Sweep.of(kernel)
   if save_to is some(path) { io.save(path, sweep.encode()) }
   io.write_stdout(render.report_text(sweep))
 }
 
 fn load(path: Path) -> Sweep {
+  claim if succeeds {
+    any io.read(from, _) returned contents { from == path and Sweep.decode(contents) == result }
+  }
+
   saved = io.read(path)
   Sweep.decode(saved) catch reason { fail NotAReport { path, reason } }
 }
 
 fn compare_reports(earlier: Sweep, later: Sweep) -> u8 {
+  claim never panics
+  claim if succeeds {
+    result == if has_regression(earlier, later) { 1 } else { 0 }
+  }
+
+  claim if succeeds {
+    io.printed() == render.comparison_text(earlier, later, Comparison.of(earlier, later))
+  }
+
+  // Two reports on one function get a verdict, unless it can't be printed.
+  claim fails == (earlier.function != later.function or io.write_stdout failed _)
+
   comparison = Comparison.of(earlier, later)
   io.write_stdout(render.comparison_text(earlier, later, comparison))
   if comparison.is_regression() { exit_regression } else { 0 }
 }
 
 fn run(command: Command) -> u8 {
+  claim if succeeds {
+    match command {
+      :list => result == 0
+      :check(kernel, options) => result == 0
+        and io.printed() == render.report_text(Sweep.of(kernel))
+        and check_kernel(kernel, options.save?.path()) returned _
+      :compare(first, second) => any load(first_path) returned earlier {
+        any load(second_path) returned later {
+          first_path == first.path()
+            and second_path == second.path()
+            and result == (if has_regression(earlier, later) { 1 } else { 0 })
+            and io.printed()
+              == render.comparison_text(earlier, later, Comparison.of(earlier, later))
+        }
+      }
+    }
+  }
+
+  // It gives up only for one of these reasons, and never goes on after one.
+  claim fails
+    == (io.read failed _
+      or Sweep.decode failed _
+      or Comparison.of failed _
+      or io.save failed _
+      or io.write_stdout failed _)
+
   match command {
     :list => list_kernels()
     :check(kernel, options) => check_kernel(kernel, options.save?.path())
@@ -64,6 +112,18 @@ fn run(command: Command) -> u8 {
 }
 
 fn main() -> u8 {
+  // The command that was asked for is run once, and nothing else prints or chooses the exit code.
+  claim before run(ran) {
+    any cli.read<Command>(_, _, _, _, _) returned asked { identical(ran, asked) }
+  }
+
+  claim after cli.read<Command>(_, _, _, _, _) returned _ { run called }
+  claim run.calls.size <= 1
+  claim every run(_) returned code { result == code }
+  claim if run failed _ { result == 2 }
+  claim never uses Stdout except [run, cli.read, cli.report, io.report]
+  claim never uses Exit except [cli.read]
+
   command = cli.read<Command>("ulpcheck") catch e { return cli.report(e) }
   run(command) catch e { io.report(exit_trouble, "ulpcheck: {e}") }
 }

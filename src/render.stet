@@ -121,6 +121,8 @@ fn sections_text(summary: Report) -> Text {
 }
 
 pub fn report_text(sweep: Sweep) -> Text {
+  claim never panics
+
   // The input that's shown was really measured, and no input has a larger error.
   claim any shown in 0..65_536 {
     result

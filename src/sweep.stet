@@ -54,6 +54,7 @@ pub fn Sweep.measurements(self) -> List<Measurement> {
 
 pub fn Sweep.encode(self) -> Text {
   claim json.try_decode<Sweep>(result) == self
+  claim Sweep.decode(result) == self
 
   json.encode(self)
 }

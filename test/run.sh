@@ -34,3 +34,12 @@ expect_exit 1 "$PROGRAM" compare single.json half.json
 expect_text out 'Regression: 8,617 inputs got worse.'
 expect_text out 'and 8,607 more'
 expect_exit 2 "$PROGRAM" compare single.json missing.json
+
+# A verdict that couldn't be printed is trouble, whichever it was. A report is still saved.
+to_full_disk() { "$@" > /dev/full; }
+if [ -w /dev/full ]; then
+  expect_exit 2 to_full_disk "$PROGRAM" compare single.json single.json
+  expect_exit 2 to_full_disk "$PROGRAM" compare single.json half.json
+  expect_exit 2 to_full_disk "$PROGRAM" check exp-half --save unprinted.json
+  cmp half.json unprinted.json
+fi
