@@ -7,9 +7,11 @@ also notice an input for which double precision isn't enough to find the correct
 import bisect
 import collections
 import decimal
+import itertools
 import json
 import math
 import os
+import random
 import re
 import struct
 import subprocess
@@ -72,16 +74,28 @@ def bucket_text(size):
     return f"{low:,}-{2 * low - 1:,} ulp"
 
 
-def run(*arguments):
-    return subprocess.run(
-        [os.environ["PROGRAM"], *arguments], check=True, capture_output=True, text=True
-    ).stdout
+def run(*arguments, exit_code=0):
+    done = subprocess.run([os.environ["PROGRAM"], *arguments], capture_output=True, text=True)
+    assert (done.returncode, done.stderr) == (exit_code, ""), (arguments, done)
+    return done.stdout
+
+
+# A saved report, with the model's own error for each of its results.
+Sweep = collections.namedtuple("Sweep", "name results errors")
+
+
+def measure(name, results, expected):
+    return Sweep(name, results, [error(results[bits], expected[bits]) for bits in PATTERNS])
+
+
+def save(name, function, results):
+    with open(f"{name}.json", "w") as file:
+        json.dump({"kernel": name, "function": function, "results": results}, file)
 
 
 def check_reference(function, expected):
     """The program has to find no error in the model's own answers."""
-    with open("model.json", "w") as file:
-        json.dump({"kernel": "model", "function": function, "results": expected}, file)
+    save("model", function, expected)
     rows = run("compare", "model.json", "model.json").split("\n\n")[1].splitlines()[1:]
     assert len(rows) == len(SECTIONS), rows
     for row in rows:
@@ -105,11 +119,12 @@ def check_section(text, name, inputs, errors):
 
 
 def check_kernel(kernel, answers):
-    _, summary, *parts = run("check", kernel, "--save", "kernel.json").split("\n\n")
-    with open("kernel.json") as file:
+    _, summary, *parts = run("check", kernel, "--save", f"{kernel}.json").split("\n\n")
+    with open(f"{kernel}.json") as file:
         saved = json.load(file)
     expected = answers[saved["function"]]
-    errors = [error(saved["results"][bits], expected[bits]) for bits in PATTERNS]
+    sweep = measure(kernel, saved["results"], expected)
+    errors = sweep.errors
     sections = [section(VALUES[bits], VALUES[expected[bits]]) for bits in PATTERNS]
 
     worst = max(PATTERNS, key=errors.__getitem__)
@@ -120,14 +135,78 @@ def check_kernel(kernel, answers):
 
     for name, text in zip(SECTIONS, parts, strict=True):
         check_section(text, name, [bits for bits in PATTERNS if sections[bits] == name], errors)
+    return saved["function"], sweep
+
+
+def count_text(count):
+    return "1 input" if count == 1 else f"{count:,} inputs"
+
+
+def verdict_lines(earlier, later, expected):
+    worse = [bits for bits in PATTERNS if later.errors[bits] > earlier.errors[bits]]
+    if not worse:
+        return ["No regression: no input got worse."]
+
+    lines = [f"Regression: {count_text(len(worse))} got worse."]
+    for bits in sorted(worse, key=lambda bits: (-later.errors[bits], bits))[:10]:
+        # Any NaN will do for the right answer.
+        answer = "NaN" if math.isnan(VALUES[expected[bits]]) else f"0x{expected[bits]:04x}"
+        lines.append(
+            f"  {error_text(earlier.errors[bits])} -> {error_text(later.errors[bits])}: "
+            f"input 0x{bits:04x}, returned 0x{later.results[bits]:04x}, expected {answer}"
+        )
+    if len(worse) > 10:
+        lines.append(f"  and {len(worse) - 10:,} more, with no larger errors")
+    return lines
+
+
+def table_row(name, inputs, earlier, later):
+    pairs = [(earlier.errors[bits], later.errors[bits]) for bits in inputs]
+    worst = [error_text(max(column)) for column in zip(*pairs)] or ["-", "-"]
+    better = sum(now < before for before, now in pairs)
+    worse = sum(now > before for before, now in pairs)
+    return [name, *worst, f"{better:,}", f"{worse:,}"]
+
+
+def check_comparisons(function, expected, sweeps):
+    """Compares each sweep with each other one, in both directions."""
+    members = {name: [] for name in SECTIONS}
+    for bits in PATTERNS:
+        members[section(VALUES[bits], VALUES[expected[bits]])].append(bits)
+
+    for earlier, later in itertools.permutations(sweeps, 2):
+        lines = verdict_lines(earlier, later, expected)
+        exit_code = 1 if lines[0].startswith("Regression") else 0
+        text = run("compare", f"{earlier.name}.json", f"{later.name}.json", exit_code=exit_code)
+        heading, table, verdict = text.split("\n\n")
+        assert heading == f"{function}: from {earlier.name} to {later.name}", text
+
+        rows = [table_row(name, inputs, earlier, later) for name, inputs in members.items()]
+        assert [re.split("  +", row) for row in table.splitlines()[1:]] == rows, (rows, text)
+
+        verdict = re.sub(r"expected 0x\w{4} \(NaN\)", "expected NaN", verdict)
+        assert re.sub(r" \(.*?\)", "", verdict).splitlines() == lines, (lines, text)
+
+
+def damaged_sweeps(function, expected):
+    """The right answers with one fault, a few faults, and faults everywhere."""
+    rng = random.Random(function)
+    for count in (1, 11, 65536):
+        results = list(expected)
+        for bits in rng.sample(PATTERNS, count):
+            results[bits] ^= rng.choice([1, 2, 0x8000, rng.randrange(65536)])
+        save(f"{function}-damaged-{count}", function, results)
+        yield measure(f"{function}-damaged-{count}", results, expected)
 
 
 def main():
     answers = {name: [nearest(f(Decimal(x))) for x in VALUES] for name, f in FUNCTIONS.items()}
     for function, expected in answers.items():
         check_reference(function, expected)
-    for line in run("list").splitlines():
-        check_kernel(line.split()[0], answers)
+    checked = [check_kernel(line.split()[0], answers) for line in run("list").splitlines()]
+    for function, expected in answers.items():
+        sweeps = [sweep for kind, sweep in checked if kind == function]
+        check_comparisons(function, expected, sweeps + list(damaged_sweeps(function, expected)))
 
 
 main()
