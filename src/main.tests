@@ -76,6 +76,21 @@ test "--save keeps every result, and prints the same report" with scenarios {
   })
 }
 
+test "--save replaces an earlier report whole or not at all, whatever fails" with scenarios {
+  set_time_limit(120s)
+  with_tool(() => {
+    write_file("a.json", Sweep.of(:rsqrt_single).encode())
+    scenarios.check_all_or_nothing("check rsqrt-half --save a.json")
+  })
+}
+
+test "two checks that save to one file leave one whole report" with scenarios {
+  set_time_limit(120s)
+  with_tool(() => {
+    scenarios.check_concurrent("check rsqrt-half --save a.json", "check rsqrt-bits --save a.json")
+  })
+}
+
 test "a report that can't be saved is an error" with scenarios {
   with_tool(() => {
     expect run_command("check exp-half --save nowhere/a.json") == CommandResult {
