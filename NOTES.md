@@ -20,4 +20,6 @@
 - A histogram's buckets double in width, and empty ones aren't printed.
 - `check` exits with 0 however large the errors are.
 - `--save` replaces the file if it exists. The file is JSON, with `kernel`, `function` and `results`, which has the bits of each result in the order of the inputs' bits.
-- `compare` lists at most ten of the inputs that got worse, those with the largest errors now.
+- `compare` lists at most ten of the inputs that got worse, those with the largest errors now. Of equal errors, the lowest bit pattern comes first.
+- An input counts as `better` if its error fell at all, even if it's still above 0.
+- A command that can't print its output exits with 2, whatever its verdict would have been. `--save` has saved its file by then.

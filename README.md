@@ -39,13 +39,30 @@ A saved report holds every result, so they're compared input by input. `compare`
 To check a kernel of your own, add it to src/kernels.stet. A new function goes in src/reference.stet and test/model.py.
 
 ## What's proved
-- An error is 0 ulp exactly when the result has the bits of the rounded reference, or both are NaNs, whatever their payloads. It's a NaN mismatch exactly when just one is a NaN.
-- Each of the 65,536 patterns is measured once, and is counted in exactly one section. That's `normal` exactly when the input and its right answer are both normal numbers. Each histogram adds up to its section's count.
+These hold for any results that a kernel returns or a saved report holds. "The right answer" is the double-precision reference, rounded to a half float.
+
+**An error**
+- It's 0 ulp exactly when the result has the bits of the right answer, or both are NaNs, whatever their payloads. It's a NaN mismatch exactly when just one is a NaN.
+- Any other error is the number of steps through the half floats, in order of value, from one to the other. Zero is one value on the way, and infinity comes right after 65,504. A zero of the wrong sign is 1 ulp.
+
+**A report**
+- Each of the 65,536 patterns is measured once, and is counted in exactly one section, the one that NOTES.md gives. That's `normal` exactly when the input and its right answer are both normal numbers. Each is counted in the histogram bucket that its error falls in. Printing the histograms is only tested.
 - The worst error, overall and in each section, is never below a measured one, and belongs to an input that was measured there.
-- A comparison finds a regression exactly when some input's error has grown, and is refused exactly when the functions differ.
+- When `check` succeeds, it exits with 0, and has printed that worst error and each section's count and worst error, each with its input if the error is above 0. With `--save`, it has saved the same results to the file that was named, in a form that `compare` reads back unchanged.
+
+**A comparison**
+- Unless it meets trouble, `compare` prints "Regression" and exits with 1 if some input's error has grown from the first file to the second, and prints "No regression" and exits with 0 if none has.
+- Each section's row has its worst error in each report, and the numbers of inputs whose error fell or grew, by any amount.
+- It lists ten of the inputs that got worse, or all if there are fewer, each once and with the largest error first. None that it leaves out has a larger error, and it says how many those are.
+
+**Trouble**
+- Once its arguments are accepted, a command exits with 2 exactly when a file can't be read or saved, a file is refused as a report, the functions differ, or it can't print.
+- Given the results, working out and printing a report or a comparison can't crash, short of running out of memory.
 
 ## What's only tested
 - That the rounded reference is the correctly rounded value. It's checked on every input of each function against a 50-digit model, in test/model.py.
-- The size of an error above 0, which edge section an input goes in, the histograms' buckets, and the printed report. The same model checks these for every kernel.
-- That no kernel crashes on any input.
-- Reading a saved report, refusing a damaged one, the text of a comparison, and the exit codes.
+- That no kernel crashes. Each is run on every input. If one did, `check` would stop without a report.
+- The rest of the text: the histograms, the returned, expected and reference values, setting a comparison's rows out as a table, the kernels' names, and `list`. So is how a half float is spelled, which is read back for every pattern.
+- That of equal errors, the input with the lowest bits is the one that's printed. The model checks this, with the figures of all nine reports and of 90 comparisons.
+- Reading the command line, refusing a damaged report, and the messages for trouble.
+- That `--save` leaves the old report or the new one, and never a part, after a crash, a failing disk or a second run at the same time.
