@@ -35,9 +35,13 @@ expect_text out 'Regression: 8,617 inputs got worse.'
 expect_text out 'and 8,607 more'
 expect_exit 2 "$PROGRAM" compare single.json missing.json
 
-# A verdict that couldn't be printed is trouble, whichever it was. A report is still saved.
+# Output that couldn't be printed is trouble, whatever it was. A report is still saved.
 to_full_disk() { "$@" > /dev/full; }
 if [ -w /dev/full ]; then
+  for arguments in --help 'check --help' 'compare -h' list; do
+    expect_exit 2 to_full_disk "$PROGRAM" $arguments
+    expect_text err 'ulpcheck: "standard output": the disk is full'
+  done
   expect_exit 2 to_full_disk "$PROGRAM" compare single.json single.json
   expect_exit 2 to_full_disk "$PROGRAM" compare single.json half.json
   expect_exit 2 to_full_disk "$PROGRAM" check exp-half --save unprinted.json
