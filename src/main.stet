@@ -124,6 +124,10 @@ fn main() -> u8 {
   claim never uses Stdout except [run, cli.read, cli.report, io.report]
   claim never uses Exit except [cli.read]
 
+  // Lost output is trouble. Of the ways to print, only `write_stdout` says that it was lost.
+  claim if io.write_stdout failed _ { result == 2 }
+  claim Console.print never called and Console.line never called and Stdout.write never called
+
   command = cli.read<Command>("ulpcheck") catch e { return cli.report(e) }
   run(command) catch e { io.report(exit_trouble, "ulpcheck: {e}") }
 }
