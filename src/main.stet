@@ -30,6 +30,10 @@ NotAReport is Shown {
   fn text(self) -> LogLine { "{@path} isn't a saved report: {@reason}" }
 }
 
+fn print_help(lines: [LogLine]) {
+  io.write_stdout(lines.map(line => line.unquoted() + "\n").join(""))
+}
+
 fn list_kernels() {
   rows: List<List<Text>> = Kernel.all.map(kernel => [kernel.title(), "{kernel.description}"])
   io.write_stdout(unicode.format_table(rows, []))
@@ -121,13 +125,18 @@ fn main() -> u8 {
   claim run.calls.size <= 1
   claim every run(_) returned code { result == code }
   claim if run failed _ { result == 2 }
-  claim never uses Stdout except [run, cli.read, cli.report, io.report]
+  claim never uses Stdout except [run, print_help, cli.read, cli.report, io.report]
   claim never uses Exit except [cli.read]
 
   // Lost output is trouble. Of the ways to print, only `write_stdout` says that it was lost.
   claim if io.write_stdout failed _ { result == 2 }
   claim Console.print never called and Console.line never called and Stdout.write never called
 
-  command = cli.read<Command>("ulpcheck") catch e { return cli.report(e) }
+  command = cli.read<Command>("ulpcheck", prints_help: false) catch stop {
+    if stop.reason is not :help { return cli.report(stop) }
+    print_help(stop.help) catch e { return io.report(exit_trouble, "ulpcheck: {e}") }
+    return 0
+  }
+
   run(command) catch e { io.report(exit_trouble, "ulpcheck: {e}") }
 }
