@@ -47,3 +47,14 @@ if [ -w /dev/full ]; then
   expect_exit 2 to_full_disk "$PROGRAM" check exp-half --save unprinted.json
   cmp half.json unprinted.json
 fi
+
+# A wrong file is refused without being read to its end, however large it is.
+dd if=/dev/null of=disk.img bs=1048576 seek=100000 2> /dev/null  # It's sparse, so it takes no room.
+expect_exit 2 "$PROGRAM" compare single.json disk.img
+expect_text err "ulpcheck: \"disk.img\": it's too large"
+rm disk.img
+
+from_long_pipe() { { head -c 200000000 /dev/zero 2> /dev/null && touch drained; } | "$@"; }
+expect_exit 2 from_long_pipe "$PROGRAM" compare /dev/stdin single.json
+expect_text err "it's too large"
+[ ! -e drained ] || { echo "compare read all of a 200 MB pipe"; exit 1; }
