@@ -98,6 +98,10 @@ fn run(command: Command) -> u8 {
     }
   }
 
+  // Whatever it's given to read, it holds no more of it than README.md says.
+  claim every io.read(_, _) returned contents { contents.size <= 16 * 1024 * 1024 }
+  claim never uses files except [io.read, io.save]
+
   // It gives up only for one of these reasons, and never goes on after one.
   claim fails
     == (io.read failed _
