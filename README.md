@@ -34,7 +34,7 @@ To catch regressions, save a report, and compare a later one for the same functi
     out/ulpcheck check exp-half --save after.json
     out/ulpcheck compare before.json after.json
 
-A saved report holds every result, so they're compared input by input. `compare` exits with 1 if any input got worse, and with 0 if none did. Any command exits with 2 for a wrong argument or a file that it can't use.
+A saved report holds every result, so they're compared input by input. It takes about 400 KB, and a file over 16 MiB is refused. `compare` exits with 1 if any input got worse, and with 0 if none did. Any command exits with 2 for a wrong argument or a file that it can't use.
 
 To check a kernel of your own, add it to src/kernels.stet. A new function goes in src/reference.stet and test/model.py.
 
@@ -48,7 +48,7 @@ These hold for any results that a kernel returns or a saved report holds. "The r
 **A report**
 - Each of the 65,536 patterns is measured once, and is counted in exactly one section, the one that NOTES.md gives. That's `normal` exactly when the input and its right answer are both normal numbers. Each is counted in the histogram bucket that its error falls in. Printing the histograms is only tested.
 - The worst error, overall and in each section, is never below a measured one, and belongs to an input that was measured there.
-- When `check` succeeds, it exits with 0, and has printed that worst error and each section's count and worst error, each with its input if the error is above 0. With `--save`, it has saved the same results to the file that was named, in a form that `compare` reads back unchanged.
+- When `check` succeeds, it exits with 0, and has printed that worst error and each section's count and worst error, each with its input if the error is above 0. With `--save`, it has saved the same results to the file that was named, in a form that `compare` reads back unchanged. That it fits in 16 MiB is only tested.
 
 **A comparison**
 - Unless it meets trouble, `compare` prints "Regression" and exits with 1 if some input's error has grown from the first file to the second, and prints "No regression" and exits with 0 if none has.
@@ -57,6 +57,7 @@ These hold for any results that a kernel returns or a saved report holds. "The r
 
 **Trouble**
 - Once its arguments are accepted, a command exits with 2 exactly when a file can't be read or saved, a file is refused as a report, the functions differ, or it can't print.
+- No command takes in more than 16 MiB of a file. That `compare` accepts that much is only tested.
 - Given the results, working out and printing a report or a comparison can't crash, short of running out of memory.
 
 ## What's only tested

@@ -24,6 +24,9 @@ CheckOptions is cli.Cli { save as "--save FILE" }
 const exit_regression: u8 = 1
 const exit_trouble: u8 = 2
 
+// A saved report is under 400 KB. This leaves plenty of room for one that's been reformatted.
+const max_report_bytes = 16 * 1024 * 1024
+
 data NotAReport { path: Path, reason: json.Error }
 
 NotAReport is Shown {
@@ -57,7 +60,7 @@ fn load(path: Path) -> Sweep {
     any io.read(from, _) returned contents { from == path and Sweep.decode(contents) == result }
   }
 
-  saved = io.read(path)
+  saved = io.read(path, max_bytes: max_report_bytes)
   Sweep.decode(saved) catch reason { fail NotAReport { path, reason } }
 }
 

@@ -48,6 +48,13 @@ if [ -w /dev/full ]; then
   cmp half.json unprinted.json
 fi
 
+# A report may be padded to 16 MiB, and no further.
+padding=$((16 * 1024 * 1024 - $(wc -c < half.json)))
+{ cat half.json; head -c $padding /dev/zero | tr '\0' ' '; } > padded.json
+expect_exit 1 "$PROGRAM" compare single.json padded.json
+echo >> padded.json
+expect_exit 2 "$PROGRAM" compare single.json padded.json
+
 # A wrong file is refused without being read to its end, however large it is.
 dd if=/dev/null of=disk.img bs=1048576 seek=100000 2> /dev/null  # It's sparse, so it takes no room.
 expect_exit 2 "$PROGRAM" compare single.json disk.img
