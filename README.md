@@ -56,14 +56,15 @@ These hold for any results that a kernel returns or a saved report holds. "The r
 - It lists ten of the inputs that got worse, or all if there are fewer, each once and with the largest error first. None that it leaves out has a larger error, and it says how many those are.
 
 **Trouble**
-- Once its arguments are accepted, a command exits with 2 exactly when a file can't be read or saved, a file is refused as a report, the functions differ, or it can't print.
+- A command line that's refused exits with 2, and so does help that can't be printed. Otherwise a command exits with 2 exactly when a file can't be read or saved, a file is refused as a report, the functions differ, or it can't print.
+- `check` saves before it prints, so lost output never costs the file. No command changes a file in any other way.
 - No command takes in more than 16 MiB of a file. That `compare` accepts that much is only tested.
-- Given the results, working out and printing a report or a comparison can't crash, short of running out of memory.
+- Reading a file, however damaged, can't crash. Nor can working out the text of a report or a comparison from the results, short of running out of memory.
 
 ## What's only tested
 - That the rounded reference is the correctly rounded value. It's checked on every input of each function against a 50-digit model, in test/model.py.
 - That no kernel crashes. Each is run on every input. If one did, `check` would stop without a report.
 - The rest of the text: the histograms, the returned, expected and reference values, setting a comparison's rows out as a table, the kernels' names, and `list`. So is how a half float is spelled, which is read back for every pattern.
 - That of equal errors, the input with the lowest bits is the one that's printed. The model checks this, with the figures of all nine reports and of 90 comparisons.
-- Reading the command line, refusing a damaged report, and the messages for trouble.
+- Which command lines and which damaged reports are refused, the help, and the messages for trouble.
 - That `--save` leaves the old report or the new one, and never a part, after a crash, a failing disk or a second run at the same time.

@@ -42,7 +42,6 @@ fn list_kernels() {
   io.write_stdout(unicode.format_table(rows, []))
 }
 
-// It saves first, so that a closed pipe can't cost the user the file.
 fn check_kernel(kernel: Kernel, save_to: Path?) {
   claim if succeeds { io.printed() == render.report_text(Sweep.of(kernel)) }
 
@@ -50,12 +49,16 @@ fn check_kernel(kernel: Kernel, save_to: Path?) {
   claim before io.save(path, saved, _) { save_to == path and saved == Sweep.of(kernel).encode() }
   claim if succeeds and save_to is not none { io.save returned _ }
 
+  // It saves first, so that a closed pipe can't cost the user the file.
+  claim before io.write_stdout(_) { save_to is none or io.save returned _ }
+
   sweep = Sweep.of(kernel)
   if save_to is some(path) { io.save(path, sweep.encode()) }
   io.write_stdout(render.report_text(sweep))
 }
 
 fn load(path: Path) -> Sweep {
+  claim never panics
   claim if succeeds {
     any io.read(from, _) returned contents { from == path and Sweep.decode(contents) == result }
   }
@@ -134,6 +137,11 @@ fn main() -> u8 {
   claim if run failed _ { result == 2 }
   claim never uses Stdout except [run, print_help, cli.read, cli.report, io.report]
   claim never uses Exit except [cli.read]
+  claim never uses files except [files.read, check_kernel]
+
+  // A command line that's refused can't pass for a success, or for a regression.
+  claim cli.read<Command> called
+  claim every cli.read<Command>(_, _, _, _, _) failed stop { stop.reason is :help or result == 2 }
 
   // Lost output is trouble. Of the ways to print, only `write_stdout` says that it was lost.
   claim if io.write_stdout failed _ { result == 2 }
