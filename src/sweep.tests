@@ -3,6 +3,13 @@ test "every kernel runs on every pattern, in order" {
   expect measurements.map(each => Int(each.input.bits())) == List.filled_by(65_536, bits => bits)
 }
 
+test "each NaN pattern reaches a kernel as it is" {
+  // exp-half returns a NaN that it's given, so its results show what it saw.
+  results = Sweep.of(:exp_half).results
+  sign = each(0, 0x8000)
+  for bits in sign + 0x7c01..=sign + 0x7fff { expect results[bits] == bits }
+}
+
 test "a measurement has the kernel's answer and the right one" {
   at_four = Sweep.of(:sigmoid_hard).measurements()[0x4400]
   expect at_four.input.to_f32() == 4.0
