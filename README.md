@@ -36,7 +36,7 @@ To catch regressions, save a report, and compare a later one for the same functi
 
 A saved report holds every result, so they're compared input by input. It takes about 400 KB, and a file over 16 MiB is refused. `compare` exits with 1 if any input got worse, and with 0 if none did. Any command exits with 2 for a wrong argument or a file that it can't use.
 
-To check a kernel of your own, add it to src/kernels.stet. A new function goes in src/reference.stet and test/model.py.
+To check a kernel of your own, add it to src/kernels.stet, as a function from one half float to another. Take any bits from that input, since converting it to an F32 loses a NaN's sign and payload. A new function goes in src/reference.stet and test/model.py.
 
 ## What's proved
 These hold for any results that a kernel returns or a saved report holds. "The right answer" is the double-precision reference, rounded to a half float.
@@ -64,6 +64,7 @@ These hold for any results that a kernel returns or a saved report holds. "The r
 ## What's only tested
 - That the rounded reference is the correctly rounded value. It's checked on every input of each function against a 50-digit model, in test/model.py.
 - That no kernel crashes. Each is run on every input. If one did, `check` would stop without a report.
+- That a kernel is handed each NaN with its own bits, which is tried on `exp-half`. What each kernel computes is only spot-checked.
 - The rest of the text: the histograms, the returned, expected and reference values, setting a comparison's rows out as a table, the kernels' names, and `list`. So is how a half float is spelled, which is read back for every pattern.
 - That of equal errors, the input with the lowest bits is the one that's printed. The model checks this, with the figures of all nine reports and of 90 comparisons.
 - Which command lines and which damaged reports are refused, the help, and the messages for trouble.

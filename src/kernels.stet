@@ -18,19 +18,20 @@ pub table Kernel | function: Function | description: Str {
 // The name as the command line spells it.
 pub fn Kernel.title(self) -> Text { @name.replace("_", "-") }
 
+// Each kernel is handed the half float itself. An F32 shows every NaN as the same bits, so a kernel
+// that was handed one would be run on just one of the 2,046 NaN patterns.
 pub fn Kernel.apply(self, input: F16) -> F16 {
-  x = input.to_f32()
-  F16.from_f32(match self {
-    :exp_single => exp_single(x)
-    :exp_half => exp_half(x)
-    :exp_bits => exp_bits(x)
-    :rsqrt_single => rsqrt_single(x)
-    :rsqrt_half => 1.0 / to_half(x.sqrt())
-    :rsqrt_bits => rsqrt_bits(x)
-    :sigmoid_single => 1.0 / (1.0 + exp_single(-x))
-    :sigmoid_half => 1.0 / to_half(1.0 + to_half(exp_single(-x)))
-    :sigmoid_hard => (x / 4.0 + 0.5).clamp(0.0, 1.0)
-  })
+  match self {
+    :exp_single => exp_single(input)
+    :exp_half => exp_half(input)
+    :exp_bits => exp_bits(input)
+    :rsqrt_single => rsqrt_single(input)
+    :rsqrt_half => rsqrt_half(input)
+    :rsqrt_bits => rsqrt_bits(input)
+    :sigmoid_single => sigmoid_single(input)
+    :sigmoid_half => sigmoid_half(input)
+    :sigmoid_hard => sigmoid_hard(input)
+  }
 }
 
 const ln_2: F32 = 0.6931472
@@ -40,7 +41,7 @@ const log2_e: F32 = 1.442695
 fn to_half(x: F32) -> F32 { F16.from_f32(x).to_f32() }
 
 // Splits x into k ln 2 + r with a small r, so that exp(x) is 2^k exp(r).
-fn exp_single(x: F32) -> F32 {
+fn exp_f32(x: F32) -> F32 {
   if x.is_nan() { return x }
 
   // Beyond 20 either way, neither exp nor sigmoid changes as a half float.
@@ -51,36 +52,51 @@ fn exp_single(x: F32) -> F32 {
   series.ldexp(k.to_int() else panic("x was bounded"))
 }
 
-fn exp_half(x: F32) -> F32 {
-  if x.is_nan() { return x }
+fn exp_single(input: F16) -> F16 { F16.from_f32(exp_f32(input.to_f32())) }
+
+fn exp_half(input: F16) -> F16 {
+  x = input.to_f32()
+  if x.is_nan() { return input }
 
   k = to_half(x * to_half(log2_e)).round_half_even()
-  if k < -14.0 { return 0.0 }
-  if k > 16.0 { return F32.infinity() }
+  if k < -14.0 { return F16.from_f32(0.0) }
+  if k > 16.0 { return F16.from_f32(F32.infinity()) }
 
   r = to_half(x - to_half(k * to_half(ln_2)))
   var series = to_half(1.0 / 6.0)
   for coefficient in [F32(0.5), 1.0, 1.0] { series = to_half(coefficient + to_half(r * series)) }
-  series.ldexp(k.to_int() else panic("k is from -14 to 16"))
+  F16.from_f32(series.ldexp(k.to_int() else panic("k is from -14 to 16")))
 }
 
 // A float's bits are nearly its logarithm, scaled and shifted. Taking off 44 centers the error.
-fn exp_bits(x: F32) -> F32 {
-  bits = (x * (1024.0 * log2_e) + (15.0 * 1024.0 - 44.0)).to_int_clamped(0, 0x7c00)
-  F16.from_bits(u16(bits)).to_f32()
+fn exp_bits(input: F16) -> F16 {
+  bits = (input.to_f32() * (1024.0 * log2_e) + (15.0 * 1024.0 - 44.0)).to_int_clamped(0, 0x7c00)
+  F16.from_bits(u16(bits))
 }
 
-fn rsqrt_single(x: F32) -> F32 {
-  if x.is_nan() or x < 0.0 { return F32.nan() }
-  if x == 0.0 { return F32.infinity().copysign(x) }
-  if not x.is_finite() { return 0.0 }
+fn rsqrt_single(input: F16) -> F16 {
+  x = input.to_f32()
+  if x.is_nan() or x < 0.0 { return F16.from_f32(F32.nan()) }
+  if x == 0.0 { return F16.from_f32(F32.infinity().copysign(x)) }
+  if not x.is_finite() { return F16.from_f32(0.0) }
 
   var y = F32.from_bits(0x5f37_59df - (x.bits() >> 1))
   for _ in 0..3 { y *= 1.5 - 0.5 * x * y * y }
-  y
+  F16.from_f32(y)
 }
 
-fn rsqrt_bits(x: F32) -> F32 {
-  y = F16.from_bits(0x59ba -% (F16.from_f32(x).bits() >> 1)).to_f32()
-  y * to_half(1.5 - to_half(0.5 * to_half(to_half(x * y) * y)))
+fn rsqrt_half(input: F16) -> F16 { F16.from_f32(1.0 / to_half(input.to_f32().sqrt())) }
+
+fn rsqrt_bits(input: F16) -> F16 {
+  x = input.to_f32()
+  y = F16.from_bits(0x59ba -% (input.bits() >> 1)).to_f32()
+  F16.from_f32(y * to_half(1.5 - to_half(0.5 * to_half(to_half(x * y) * y))))
 }
+
+fn sigmoid_single(input: F16) -> F16 { F16.from_f32(1.0 / (1.0 + exp_f32(-input.to_f32()))) }
+
+fn sigmoid_half(input: F16) -> F16 {
+  F16.from_f32(1.0 / to_half(1.0 + to_half(exp_f32(-input.to_f32()))))
+}
+
+fn sigmoid_hard(input: F16) -> F16 { F16.from_f32((input.to_f32() / 4.0 + 0.5).clamp(0.0, 1.0)) }
