@@ -48,6 +48,7 @@ fn check_kernel(kernel: Kernel, save_to: Path?) {
   // What's saved is the sweep that was reported on, in the file that was named.
   claim before io.save(path, saved, _) { save_to == path and saved == Sweep.of(kernel).encode() }
   claim if succeeds and save_to is not none { io.save returned _ }
+  claim never uses files except [io.save]
 
   // It saves first, so that a closed pipe can't cost the user the file.
   claim before io.write_stdout(_) { save_to is none or io.save returned _ }
@@ -106,7 +107,7 @@ fn run(command: Command) -> u8 {
 
   // Whatever it's given to read, it holds no more of it than README.md says.
   claim every io.read(_, _) returned contents { contents.size <= 16 * 1024 * 1024 }
-  claim never uses files except [io.read, io.save]
+  claim never uses files except [io.read, check_kernel]
 
   // It gives up only for one of these reasons, and never goes on after one.
   claim fails
@@ -137,7 +138,8 @@ fn main() -> u8 {
   claim if run failed _ { result == 2 }
   claim never uses Stdout except [run, print_help, cli.read, cli.report, io.report]
   claim never uses Exit except [cli.read]
-  claim never uses files except [files.read, check_kernel]
+  claim never uses files except [run]
+  claim before print_help(_) { cli.read<Command> failed _ }
 
   // A command line that's refused can't pass for a success, or for a regression.
   claim cli.read<Command> called

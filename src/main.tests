@@ -61,6 +61,19 @@ test "check shows a lost NaN, a negative zero and a perfect kernel as such" with
   })
 }
 
+test "--help prints the usage of the command that it follows" with scenarios {
+  stdout = """
+    usage: ulpcheck check [options] KERNEL
+    run a kernel, and print its report
+      --save FILE  also save the report as JSON, with every result
+      -h, --help
+
+    """
+  with_tool(() => {
+    expect run_command("check --help") == CommandResult { stdout }
+  })
+}
+
 test "an unknown kernel is refused" with scenarios {
   with_tool(() => {
     refused = run_command("check cosine")
