@@ -1,11 +1,8 @@
 # Notes
 
 ## Open questions
-- **What is a regression?** The spec doesn't say. Here it's any input whose error has grown, even if the kernel is better on the whole, since a summary can hide one input that broke. So going from `exp-half` to `exp-single` is a regression, with 46 inputs worse and 8,617 better. The alternative is to fail only if a section's worst error has grown.
-- **Is a zero of the wrong sign an error?** Here it's 1 ulp, since it isn't the correctly rounded value.
-- **Does an edge case mean the input or the answer?** Here it's either. A normal input whose right answer is subnormal is counted under subnormals. So exp's `zeros` section has the two zeros and 12,202 inputs that underflow. The alternative is a section for underflow.
-- **Is a finite result in place of infinity a small error?** Here it's measured as if infinity came right after 65,504, so a kernel that returns 65,504 for exp(1000) is off by 1 ulp. The alternative is an error of its own, like a NaN mismatch.
-- **Should `--save` write to a pipe?** Here a named pipe or `>(gzip)` is refused with 2, since a save replaces the file whole, though `compare` reads from one. `--save /dev/stdout` prints the JSON and then the report.
+- **Should a text file have to end with a line break?** The last line may lack one, so a file that's cut off inside its very last number, as `7e` for `7e00`, is measured as it stands. A cut anywhere earlier is refused.
+- **Should `--save` refuse the file that's being measured?** Here `measure exp r.txt --save r.txt` replaces the results with the report, which holds them all.
 
 ## Rules that must always hold
 1. An error is 0 ulp exactly when the result is the correctly rounded value.
@@ -13,14 +10,38 @@
 3. Each of the 65,536 patterns is run, and is counted in exactly one section. No edge case is counted as normal.
 4. The worst error reported is never below any measured error, and the input shown really has that error.
 5. A comparison never passes if an input has got worse, and never fails if none has.
+6. A report comes only from a file that gives each of the 65,536 inputs exactly one result, and measures just those results. None is guessed, dropped or shifted.
+7. The same results get the same report, but for the name, however they arrive.
+8. With limits, a command exits with 0 only if no input is over, and with 1 only if one is.
 
 ## Other rules
+- A zero of the wrong sign is 1 ulp, since it isn't the correctly rounded value.
+- Infinity comes right after 65,504, so a kernel that returns 65,504 for exp(1000) is off by 1 ulp.
 - An input that's a zero, an infinity or a NaN is counted in that section, whatever its answer.
 - Any other input goes in the first of these that fits: nans if the right answer is a NaN, overflow if it rounds to infinity, subnormals if the input or the answer is subnormal, zeros if the answer rounds to zero, and otherwise normal. What the kernel returned never decides the section.
+- Underflow has no section of its own. So exp's `zeros` has the two zeros and 12,202 inputs that underflow.
 - The overall worst error covers the edge sections too. Of equal errors, the input with the lowest bit pattern is shown.
 - A histogram's buckets double in width, and empty ones aren't printed.
-- `check` exits with 0 however large the errors are.
+- Without `--limit`, `check` and `measure` exit with 0 however large the errors are.
 - `--save` replaces the file if it exists. The file is JSON, with `kernel`, `function` and `results`, which has the bits of each result in the order of the inputs' bits.
+- `--save` refuses a named pipe or `>(gzip)` with 2, since a save replaces the file whole. `--save /dev/stdout` prints the JSON and then the report.
+- A regression is any input whose error has grown, even if the kernel is better on the whole. So going from `exp-half` to `exp-single` is one, with 46 inputs worse and 8,617 better.
 - `compare` lists at most ten of the inputs that got worse, those with the largest errors now. Of equal errors, the lowest bit pattern comes first.
 - An input counts as `better` if its error fell at all, even if it's still above 0.
 - A command that can't print its output exits with 2, whatever its verdict would have been. `--save` has saved its file by then.
+
+### Measuring a file
+- A kernel's name is `--name`, or else FILE as typed, or `stdin` for `-`. It's saved as it is, and printed with U+FFFD in place of each control character.
+- A number is one to four hex digits, with an optional `0x`, in either case. Only spaces and tabs separate or surround numbers. `#` or `//` begins a comment, which may hold any bytes.
+- Lines end in LF or CRLF, which the last may lack. Outside a comment, any other CR makes a bad line, and so does a byte order mark.
+- Either every line with a number is `RESULT`, in order from input 0x0000, or every one is `INPUT RESULT`, in any order. The first decides which.
+- A repeated input is a bad line, even with the same result, and so is a 65,537th result. The message gives the first bad line, counting every line from 1. Failing that, it says how many inputs are missing, and the lowest.
+- A raw file is exactly 131,072 bytes, low byte first. The message for another size gives both, or says that the file is over 16 MiB.
+- A file or standard input that's refused, or is over 16 MiB, exits with 2, with no report printed or saved.
+
+### Limits
+- `--limit` has items between commas, in any order: `SECTION=N`, and a bare `N` for the sections that aren't named. A section that no item covers is held to 0.
+- N is `any`, or decimal digits for 0 to 65535. Leading zeros are allowed, and signs, spaces and capitals aren't.
+- An input is over if its error exceeds its section's limit. A NaN mismatch exceeds every number, and only `any` allows it.
+- An unknown or repeated section, two bare items, an empty item, a bad N or a second `--limit` exits with 2, before anything is read, printed or saved. Of any other option that's repeated, the last counts.
+- `--save` saves whether or not an input is over, and limits aren't saved.
