@@ -1,6 +1,7 @@
 // How wrong each section of a report may be, and how many inputs are more wrong than that.
 import arrays
 import ./measurement { Measurement, Section }
+import ./sweep { Sweep }
 import ./ulp
 
 pub type Limit = at_most(u16) | unlimited
@@ -80,6 +81,10 @@ pub fn Limits.parse(list: Str) -> Limits {
 
 fn Limits.is_over(self, measured: Measurement) -> Bool {
   not @on(measured.section()).allows(measured.error())
+}
+
+pub spec fn Limits.are_broken_by(self, sweep: Sweep) -> Bool {
+  any bits in 0..65_536 { @is_over(sweep.at(bits)) }
 }
 
 pub fn Limits.count_over(self, measurements: [Measurement]) -> Size {

@@ -1,5 +1,3 @@
-import ./sweep { Sweep }
-
 // Each section's limit, in the report's order.
 fn spelled(list: Str) -> Text {
   limits = Limits.parse(list)

@@ -5,6 +5,7 @@ import json
 import unicode
 import ./comparison { Comparison, has_regression }
 import ./kernels { Kernel }
+import ./limits { Limits }
 import ./render
 import ./sweep { Sweep }
 
@@ -15,13 +16,18 @@ type Command =
   | compare(earlier: cli.File, later: cli.File)  // compare saved reports; exit 1 on a regression
 
 data CheckOptions {
-  save: cli.File?,  // also save the report as JSON, with every result
+  save: cli.File?,    // also save the report as JSON, with every result
+  limit: LimitLists,  // exit 1 if an error is over these ulp, as in normal=1,nans=any,0
 }
 
+// A list, since otherwise a second --limit would silently replace the first.
+type LimitLists = List<Text> where it.size <= 1, "was given twice"
+
 Command is cli.Cli
-CheckOptions is cli.Cli { save as "--save FILE" }
+CheckOptions is cli.Cli { save as "--save FILE", limit as "--limit LIST" }
 
 const exit_regression: u8 = 1
+const exit_over_limits: u8 = 1
 const exit_trouble: u8 = 2
 
 // A saved report is under 400 KB. This leaves plenty of room for one that's been reformatted.
@@ -34,7 +40,9 @@ NotAReport is Shown {
 }
 
 fn print_help(lines: [LogLine]) {
-  io.write_stdout(lines.map(line => line.unquoted() + "\n").join(""))
+  // cli says this of every list, and --limit is only a list so that a repeat can be refused.
+  untrue = " (can be repeated)"
+  io.write_stdout(lines.map(line => line.unquoted().trim_suffix(untrue) + "\n").join(""))
 }
 
 fn list_kernels() {
@@ -42,20 +50,39 @@ fn list_kernels() {
   io.write_stdout(unicode.format_table(rows, []))
 }
 
-fn check_kernel(kernel: Kernel, save_to: Path?) {
-  claim if succeeds { io.printed() == render.report_text(Sweep.of(kernel)) }
+fn parse_limits(lists: LimitLists) -> Limits? {
+  if lists is [list] { Limits.parse(list) } else { none }
+}
+
+// What's printed for a sweep, and the exit code that goes with it.
+spec fn is_verdict(sweep: Sweep, limits: Limits?, printed: [u8]?, code: u8) -> Bool {
+  if limits is some(held) {
+    printed == render.report_text(sweep) + render.limits_text(sweep, held)
+      and code == if held.are_broken_by(sweep) { 1 } else { 0 }
+  } else {
+    printed == render.report_text(sweep) and code == 0
+  }
+}
+
+fn report_on(sweep: Sweep, save_to: Path?, limits: Limits?) -> u8 {
+  claim if succeeds { is_verdict(sweep, limits, io.printed(), result) }
 
   // What's saved is the sweep that was reported on, in the file that was named.
-  claim before io.save(path, saved, _) { save_to == path and saved == Sweep.of(kernel).encode() }
+  claim before io.save(path, saved, _) { save_to == path and saved == sweep.encode() }
   claim if succeeds and save_to is not none { io.save returned _ }
   claim never uses files except [io.save]
 
   // It saves first, so that a closed pipe can't cost the user the file.
   claim before io.write_stdout(_) { save_to is none or io.save returned _ }
 
-  sweep = Sweep.of(kernel)
   if save_to is some(path) { io.save(path, sweep.encode()) }
-  io.write_stdout(render.report_text(sweep))
+  held = limits else {
+    io.write_stdout(render.report_text(sweep))
+    return 0
+  }
+
+  io.write_stdout(render.report_text(sweep) + render.limits_text(sweep, held))
+  if held.count_over(sweep.measurements()) > 0 { exit_over_limits } else { 0 }
 }
 
 fn load(path: Path) -> Sweep {
@@ -90,9 +117,9 @@ fn run(command: Command) -> u8 {
   claim if succeeds {
     match command {
       :list => result == 0
-      :check(kernel, options) => result == 0
-        and io.printed() == render.report_text(Sweep.of(kernel))
-        and check_kernel(kernel, options.save?.path()) returned _
+      :check(kernel, options) => parse_limits(options.limit) returns limits
+        and is_verdict(Sweep.of(kernel), limits, io.printed(), result)
+        and report_on(Sweep.of(kernel), options.save?.path(), limits) returned _
       :compare(first, second) => any load(first_path) returned earlier {
         any load(second_path) returned later {
           first_path == first.path()
@@ -107,23 +134,28 @@ fn run(command: Command) -> u8 {
 
   // Whatever it's given to read, it holds no more of it than README.md says.
   claim every io.read(_, _) returned contents { contents.size <= 16 * 1024 * 1024 }
-  claim never uses files except [io.read, check_kernel]
+  claim never uses files except [io.read, report_on]
 
   // It gives up only for one of these reasons, and never goes on after one.
   claim fails
-    == (io.read failed _
+    == (Limits.parse failed _
+      or io.read failed _
       or Sweep.decode failed _
       or Comparison.of failed _
       or io.save failed _
       or io.write_stdout failed _)
 
   match command {
-    :list => list_kernels()
-    :check(kernel, options) => check_kernel(kernel, options.save?.path())
-    :compare(earlier, later) => return compare_reports(load(earlier.path()), load(later.path()))
+    :list => {
+      list_kernels()
+      0
+    }
+    :check(kernel, options) => {
+      limits = parse_limits(options.limit)
+      report_on(Sweep.of(kernel), options.save?.path(), limits)
+    }
+    :compare(earlier, later) => compare_reports(load(earlier.path()), load(later.path()))
   }
-
-  0
 }
 
 fn main() -> u8 {

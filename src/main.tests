@@ -65,7 +65,8 @@ test "--help prints the usage of the command that it follows" with scenarios {
   stdout = """
     usage: ulpcheck check [options] KERNEL
     run a kernel, and print its report
-      --save FILE  also save the report as JSON, with every result
+      --save FILE   also save the report as JSON, with every result
+      --limit LIST  exit 1 if an error is over these ulp, as in normal=1,nans=any,0
       -h, --help
 
     """
@@ -198,5 +199,67 @@ test "a kernel's name in a file can't control the terminal" with scenarios {
     write_file("odd.json", Sweep { ..Sweep.of(:exp_half), kernel: "a\u{1b}[2J\nb" }.encode())
     heading = run_command("compare odd.json odd.json").stdout.lines()[0]
     expect heading.ends_with("b") and not heading.has(0x1b)
+  })
+}
+
+test "check within its limits adds them to the report, and exits with 0" with scenarios {
+  verdict = """
+
+    Limits
+      normal: at most 10 ulp, 0 over
+      zeros: at most 10 ulp, 0 over
+      subnormals: no limit
+      infinities: at most 10 ulp, 0 over
+      nans: at most 10 ulp, 0 over
+      overflow: at most 10 ulp, 0 over
+    Within the limits.
+
+    """
+  with_tool(() => {
+    stdout = run_command("check exp-half").stdout + verdict
+    expect run_command("check exp-half --limit subnormals=any,10") == CommandResult { stdout }
+  })
+}
+
+test "check over its limits exits with 1, and still saves just the results" with scenarios {
+  verdict = """
+
+    Limits
+      normal: at most 1 ulp, 2,753 over
+      zeros: at most 0 ulp, 0 over
+      subnormals: at most 715 ulp, 1 over
+      infinities: at most 0 ulp, 0 over
+      nans: at most 0 ulp, 0 over
+      overflow: at most 0 ulp, 0 over
+    Over the limits: 2,754 inputs.
+
+    """
+  with_tool(() => {
+    stdout = run_command("check exp-half").stdout + verdict
+    expect run_command("check exp-half --limit normal=1,subnormals=715 --save a.json")
+      == CommandResult { exit_code: 1, stdout }
+    expect read_file("a.json") == Sweep.of(:exp_half).encode()
+  })
+}
+
+test "bad limits exit with 2, with no report printed or saved" with scenarios {
+  (limits, message) = each(
+    ("normal=10,any,normal=1", "--limit names normal twice"),
+    ("1,2", "--limit has two items without a section"),
+    ("''", "--limit has an empty item"),
+    ("nan=1", `--limit: "nan=1" doesn't name a section of the report`),
+    ("65536", "--limit: 65536 needs a whole number from 0 to 65535, or any"),
+    ("any --limit any", "--limit: was given twice (see --help)"),
+  )
+  with_tool(() => {
+    expect run_command("check exp-half --save a.json --limit {limits}") == refusal(message)
+    expect read_file("a.json") is none
+  })
+}
+
+test "of two --save options, the last counts" with scenarios {
+  with_tool(() => {
+    expect run_command("check exp-half --save a.json --save b.json").exit_code == 0
+    expect read_file("a.json") is none and read_file("b.json") is not none
   })
 }

@@ -3,6 +3,7 @@ import half { F16 }
 import printf
 import unicode
 import ./comparison { Change, Comparison }
+import ./limits { Limits }
 import ./measurement { Measurement, Section }
 import ./report { Bucket, Report, Tally, nan_bucket }
 import ./sweep { Sweep }
@@ -140,6 +141,23 @@ pub fn report_text(sweep: Sweep) -> Text {
   }
 
   title_text(sweep) + worst_text(sweep, worst) + sections_text(summary)
+}
+
+fn limit_line(section: Section, limits: Limits, measurements: [Measurement]) -> Text {
+  :at_most(most) = limits.on(section) else return "  {section.name}: no limit\n"
+  over = limits.count_over_in(section, measurements)
+  "  {section.name}: at most {Int(most).with_commas()} ulp, {over.with_commas()} over\n"
+}
+
+// This follows the report, so it begins with a blank line.
+pub fn limits_text(sweep: Sweep, limits: Limits) -> Text {
+  measurements = sweep.measurements()
+  var text = "\nLimits\n"
+  for section in Section.all { text.add(limit_line(section, limits, measurements)) }
+
+  over = limits.count_over(measurements)
+  if over == 0 { return text + "Within the limits.\n" }
+  text + "Over the limits: {over.with_noun("input", "inputs")}.\n"
 }
 
 fn worst_cell(tally: Tally) -> Text {
