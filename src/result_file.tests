@@ -1,0 +1,60 @@
+import random
+
+// Each input has a different result, and never itself, so any shift or swap shows.
+fn result_for(input: Int) -> u16 { u16.wrap(input * 40_503 + 1) }
+fn all_results() -> List<u16> { List.filled_by(65_536, result_for) }
+
+fn result_lines() -> List<Text> { all_results().map(each => Int(each).hex(1)) }
+
+fn pair_lines() -> List<Text> {
+  List.filled_by(65_536, input => "{input.hex(4)} {Int(result_for(input)).hex(4)}")
+}
+
+test "results are read in order, with either line ending, which the last may lack" {
+  ending = each("\n", "\r\n", "\n\n# 1\r\n\r\n")
+  expect parse_text(result_lines().join(ending) + each("", ending)) == all_results()
+}
+
+test "pairs are read in any order" {
+  var lines = pair_lines(), rng = random.new(1)
+  rng.shuffle(edit lines)
+  expect parse_text("# one\n\n" + lines.join("\n")) == all_results()
+}
+
+test "the first bad line is given, counting every line, ahead of any missing input" {
+  (text, number, problem) = each(
+    ("# input result\n0001 3c00\n\n0x0000 0x3c00\n1 3c00\nxxxx\n", 5, LineProblem.repeated(1)),
+    ("\r\n# 1 2\n1\n1 2\nx", 4, LineProblem.has_input),
+    ("// 1\n0 2\n1\nx", 3, LineProblem.lacks_input),
+    ("1 2 3\n", 1, LineProblem.malformed),
+    ("1\n2\r\r\n", 2, LineProblem.malformed),
+    ("1\n2\r", 2, LineProblem.malformed),
+    ("\u{feff}# 1\n", 1, LineProblem.malformed),
+  )
+  expect parse_text(text) fails BadResults.bad_line(n, p) and n == number and p == problem
+}
+
+test "a line after a whole file is still looked at" {
+  results = result_lines().join("\n")
+  expect parse_text(results + "\n\n0") fails :bad_line(65_538, :one_too_many)
+  expect parse_text(results + "\ndone") fails :bad_line(65_537, :malformed)
+  expect parse_text(pair_lines().join("\n") + "\n0 1") fails :bad_line(65_537, :repeated(0))
+}
+
+test "a repeat can't make up for a missing input" {
+  var lines = pair_lines()
+  lines[0xffff] = lines[7]
+  expect parse_text(lines.join("\n")) fails :bad_line(65_536, :repeated(7))
+}
+
+test "missing inputs are counted, and the lowest is given" {
+  expect parse_text(each("", "\n", "# 1")) fails :missing(65_536, 0)
+  expect parse_text("3 3c00\n0 3c00\n1 3c00\nffff 7e00\n") fails :missing(65_532, 2)
+  expect parse_text(result_lines()[1..].join("\n")) fails :missing(1, 0xffff)
+  expect parse_text(pair_lines()[1..].join("\n")) fails :missing(1, 0)
+}
+
+expect BadResults.missing(1, 0x7c01).message() == "1 input is missing, which is 0x7c01"
+
+expect BadResults.bad_line(65_537, :one_too_many).message()
+  == "line 65537: there are more than 65,536 results"
