@@ -2,20 +2,29 @@
 import cli
 import io
 import json
+import system
 import unicode
 import ./comparison { Comparison, has_regression }
 import ./kernels { Kernel }
 import ./limits { Limits }
+import ./reference { Function }
 import ./render
-import ./sweep { Sweep }
+import ./result_file { BadResults }
+import ./sweep { Results, Sweep }
 
 // Runs a half-float kernel on all 65,536 inputs, and reports its errors in units in the last place.
 type Command =
-  | list                                         // list the built-in kernels
-  | check(kernel: Kernel, CheckOptions)          // run a kernel, and print its report
+  | list                                  // list the built-in kernels
+  | check(kernel: Kernel, ReportOptions)  // run a kernel, and print its report
+  // print the report for your own kernel's results; FILE may be -
+  | measure(function: Function, file: cli.FileOrDash, MeasureOptions, ReportOptions)
   | compare(earlier: cli.File, later: cli.File)  // compare saved reports; exit 1 on a regression
 
-data CheckOptions {
+data MeasureOptions {
+  name: Text?,  // the kernel's name, if it isn't FILE
+}
+
+data ReportOptions {
   save: cli.File?,    // also save the report as JSON, with every result
   limit: LimitLists,  // exit 1 if an error is over these ulp, as in normal=1,nans=any,0
 }
@@ -24,19 +33,26 @@ data CheckOptions {
 type LimitLists = List<Text> where it.size <= 1, "was given twice"
 
 Command is cli.Cli
-CheckOptions is cli.Cli { save as "--save FILE", limit as "--limit LIST" }
+MeasureOptions is cli.Cli { name as "--name NAME" }
+ReportOptions is cli.Cli { save as "--save FILE", limit as "--limit LIST" }
 
 const exit_regression: u8 = 1
 const exit_over_limits: u8 = 1
 const exit_trouble: u8 = 2
 
-// A saved report is under 400 KB. This leaves plenty of room for one that's been reformatted.
-const max_report_bytes = 16 * 1024 * 1024
+// A saved report or a file of results is under 1 MB. This leaves room for padding and comments.
+const max_file_bytes = 16 * 1024 * 1024
 
 data NotAReport { path: Path, reason: json.Error }
 
 NotAReport is Shown {
   fn text(self) -> LogLine { "{@path} isn't a saved report: {@reason}" }
+}
+
+data NotResults { source: Text, reason: BadResults }
+
+NotResults is Shown {
+  fn text(self) -> LogLine { "{@source}: {system.unquoted_line(@reason.message())}" }
 }
 
 fn print_help(lines: [LogLine]) {
@@ -85,13 +101,43 @@ fn report_on(sweep: Sweep, save_to: Path?, limits: Limits?) -> u8 {
   if held.count_over(sweep.measurements()) > 0 { exit_over_limits } else { 0 }
 }
 
+// Reads standard input if there's no path.
+fn read_input(path: Path?) -> List<u8> {
+  claim if succeeds {
+    match path {
+      some(file) => any io.read(from, _) returned contents { from == file and contents == result }
+      none => any io.read_stdin(_) returned contents { contents == result }
+    }
+  }
+
+  if path is some(file) { return io.read(file, max_bytes: max_file_bytes) }
+  io.read_stdin(max_bytes: max_file_bytes)
+}
+
+fn source_name(file: cli.FileOrDash) -> Text {
+  if file.path() is none { "stdin" } else { file.text() }
+}
+
+fn read_results(file: cli.FileOrDash) -> Results {
+  claim if succeeds {
+    any read_input(path) returned contents {
+      path == file.path() and result_file.parse_text(contents) == result
+    }
+  }
+
+  contents = read_input(file.path())
+  result_file.parse_text(contents) catch reason {
+    fail NotResults { source: source_name(file), reason }
+  }
+}
+
 fn load(path: Path) -> Sweep {
   claim never panics
   claim if succeeds {
     any io.read(from, _) returned contents { from == path and Sweep.decode(contents) == result }
   }
 
-  saved = io.read(path, max_bytes: max_report_bytes)
+  saved = io.read(path, max_bytes: max_file_bytes)
   Sweep.decode(saved) catch reason { fail NotAReport { path, reason } }
 }
 
@@ -120,6 +166,13 @@ fn run(command: Command) -> u8 {
       :check(kernel, options) => parse_limits(options.limit) returns limits
         and is_verdict(Sweep.of(kernel), limits, io.printed(), result)
         and report_on(Sweep.of(kernel), options.save?.path(), limits) returned _
+      :measure(function, file, input, options) => any read_results(from) returned results {
+        spec sweep = Sweep { kernel: input.name else source_name(file), function, results }
+        identical(from, file)
+          and parse_limits(options.limit) returns limits
+          and is_verdict(sweep, limits, io.printed(), result)
+          and report_on(sweep, options.save?.path(), limits) returned _
+      }
       :compare(first, second) => any load(first_path) returned earlier {
         any load(second_path) returned later {
           first_path == first.path()
@@ -134,12 +187,16 @@ fn run(command: Command) -> u8 {
 
   // Whatever it's given to read, it holds no more of it than README.md says.
   claim every io.read(_, _) returned contents { contents.size <= 16 * 1024 * 1024 }
+  claim every io.read_stdin(_) returned contents { contents.size <= 16 * 1024 * 1024 }
   claim never uses files except [io.read, report_on]
+  claim never uses Stdin except [io.read_stdin]
 
   // It gives up only for one of these reasons, and never goes on after one.
   claim fails
     == (Limits.parse failed _
       or io.read failed _
+      or io.read_stdin failed _
+      or result_file.parse_text failed _
       or Sweep.decode failed _
       or Comparison.of failed _
       or io.save failed _
@@ -153,6 +210,15 @@ fn run(command: Command) -> u8 {
     :check(kernel, options) => {
       limits = parse_limits(options.limit)
       report_on(Sweep.of(kernel), options.save?.path(), limits)
+    }
+    :measure(function, file, input, options) => {
+      limits = parse_limits(options.limit)
+      kernel = input.name else source_name(file)
+      report_on(
+        Sweep { kernel, function, results: read_results(file) },
+        options.save?.path(),
+        limits,
+      )
     }
     :compare(earlier, later) => compare_reports(load(earlier.path()), load(later.path()))
   }
@@ -171,6 +237,7 @@ fn main() -> u8 {
   claim never uses Stdout except [run, print_help, cli.read, cli.report, io.report]
   claim never uses Exit except [cli.read]
   claim never uses files except [run]
+  claim never uses Stdin except [run]
   claim before print_help(_) { cli.read<Command> failed _ }
 
   // A command line that's refused can't pass for a success, or for a regression.

@@ -1,4 +1,5 @@
 // These tests run the real main on a simulated machine.
+import half { F16 }
 import server/scenarios { CommandResult, read_file, run_command, write_file }
 
 fn with_tool(scene: fn()) { scenarios.run(main, autostart: false, scene) }
@@ -261,5 +262,138 @@ test "of two --save options, the last counts" with scenarios {
   with_tool(() => {
     expect run_command("check exp-half --save a.json --save b.json").exit_code == 0
     expect read_file("a.json") is none and read_file("b.json") is not none
+  })
+}
+
+fn result_lines(results: [u16]) -> Text { results.map(each => Int(each).hex(1)).join("\n") }
+
+fn pair_lines(results: [u16]) -> Text {
+  List
+    .filled_by(results.size, input => "{input.hex(4)} {Int(results[input]).hex(4)}\n")
+    .reversed()
+    .join("")
+}
+
+test "measure reports on a file, holds it to limits, and saves what compare takes" with scenarios {
+  stdout = """
+    mine.txt: sigmoid on all 65,536 inputs
+
+    Worst error: 3 ulp, in normal
+      input      0x3c00 (1)
+      returned   0x39dc (0.7324219)
+      expected   0x39d9 (0.73095703)
+      reference  0.7310585786300049
+
+    normal: 48,347 inputs, worst 3 ulp
+      input 0x3c00 (1), returned 0x39dc (0.7324219), expected 0x39d9 (0.73095703)
+                  0 ulp  48,346  ########################################
+                2-3 ulp       1  #
+
+    zeros: 12,204 inputs, all correct
+                  0 ulp  12,204  ########################################
+
+    subnormals: 2,937 inputs, all correct
+                  0 ulp   2,937  ########################################
+
+    infinities: 2 inputs, worst 1 ulp
+      input 0xfc00 (-Infinity), returned 0x8000 (-0), expected 0x0000 (0)
+                  0 ulp       1  ####################
+                  1 ulp       1  ####################
+
+    nans: 2,046 inputs, all correct
+                  0 ulp   2,046  ########################################
+
+    overflow: 0 inputs
+
+    Limits
+      normal: at most 3 ulp, 0 over
+      zeros: at most 0 ulp, 0 over
+      subnormals: at most 0 ulp, 0 over
+      infinities: at most 0 ulp, 1 over
+      nans: at most 0 ulp, 0 over
+      overflow: at most 0 ulp, 0 over
+    Over the limits: 1 input.
+
+    """
+  compared = """
+    sigmoid: from mine.txt to mine.txt
+
+    section     worst before  worst now  better  worse
+    normal             3 ulp      3 ulp       0      0
+    zeros              0 ulp      0 ulp       0      0
+    subnormals         0 ulp      0 ulp       0      0
+    infinities         1 ulp      1 ulp       0      0
+    nans               0 ulp      0 ulp       0      0
+    overflow               -          -       0      0
+
+    No regression: no input got worse.
+
+    """
+  var results = List.filled_by(
+    65_536,
+    bits => Function.sigmoid.correctly_rounded(F16.from_bits(u16(bits))).bits(),
+  )
+  results[0x3c00] = 0x39dc
+  results[0xfc00] = 0x8000
+  start = "# my sigmoid\n\n0x3800\r\n\t3800  // the least subnormal\n0X3800 # again\n\n"
+  with_tool(() => {
+    write_file("mine.txt", start + result_lines(results[3..]))
+    expect run_command("measure sigmoid mine.txt --limit normal=3 --save mine.json")
+      == CommandResult { exit_code: 1, stdout }
+    expect run_command("compare mine.json mine.json") == CommandResult { stdout: compared }
+  })
+}
+
+test "a kernel's results get check's report and saved file, however they arrive" with scenarios {
+  sweep = Sweep.of(:exp_half)
+  contents = each(result_lines(sweep.results), pair_lines(sweep.results))
+  with_tool(() => {
+    checked = run_command("check exp-half")
+    write_file("exp-half", contents)
+    expect run_command("measure exp exp-half --save a.json") == checked
+    expect run_command("measure exp - --name exp-half --save b.json", input: contents) == checked
+    expect read_file("a.json") == sweep.encode() and read_file("b.json") == sweep.encode()
+  })
+}
+
+test "a kernel is named as typed, but its name can't control the terminal" with scenarios {
+  (arguments, saved, printed) = each(
+    ("./r.txt", "./r.txt", "./r.txt"),
+    ("-", "stdin", "stdin"),
+    ("r.txt --name 'a\u{1b}[2J\nb'", "a\u{1b}[2J\nb", "a\u{fffd}[2J\u{fffd}b"),
+  )
+  input = "0\n".repeat(65_536)
+  with_tool(() => {
+    write_file("r.txt", input)
+    stdout = run_command("measure rsqrt {arguments} --save a.json", input: input).stdout
+    expect stdout.starts_with("{printed}: rsqrt on all 65,536 inputs\n")
+    expect Sweep.decode(read_file("a.json") else "").kernel == saved
+  })
+}
+
+test "a bad file of results exits with 2, with no report printed or saved" with scenarios {
+  (contents, message) = each(
+    (
+      "# input result\n0001 3c00\n\n0x0000 0x3c00\n1 3c00\nxxxx\n",
+      "line 5: input 0x0001 already has a result",
+    ),
+    ("3 3c00\n0 3c00\n1 3c00\nffff 7e00\n", "65,532 inputs are missing, and the lowest is 0x0002"),
+  )
+  with_tool(() => {
+    write_file("pairs.txt", contents)
+    write_file("a.json", "earlier")
+    expect run_command("measure exp pairs.txt --save a.json") == refusal(`"pairs.txt": ` + message)
+    expect run_command("measure exp - --limit any --save a.json", input: contents)
+      == refusal(`"stdin": ` + message)
+    expect read_file("a.json") == "earlier"
+  })
+}
+
+test "measure refuses bad limits before it reads, and a missing file" with scenarios {
+  with_tool(() => {
+    expect run_command("measure exp gone.txt --limit 1,") == refusal("--limit has an empty item")
+    expect run_command("measure exp gone.txt --limit 1 --limit=1")
+      == refusal("--limit: was given twice (see --help)")
+    expect run_command("measure exp gone.txt") == refusal(`"gone.txt": no such file or folder`)
   })
 }

@@ -106,7 +106,8 @@ fn worst_text(sweep: Sweep, worst: Measurement) -> Text {
 }
 
 fn title_text(sweep: Sweep) -> Text {
-  "{sweep.kernel}: {sweep.function.name} on all 65,536 inputs\n\n"
+  // The name may be a file's.
+  "{printf.replace_control_chars(sweep.kernel)}: {sweep.function.name} on all 65,536 inputs\n\n"
 }
 
 fn sections_text(summary: Report) -> Text {
