@@ -22,6 +22,7 @@ type Command =
 
 data MeasureOptions {
   name: Text?,  // the kernel's name, if it isn't FILE
+  raw: Bool,    // FILE is 131,072 bytes, low byte first, and not lines of hex
 }
 
 data ReportOptions {
@@ -118,17 +119,23 @@ fn source_name(file: cli.FileOrDash) -> Text {
   if file.path() is none { "stdin" } else { file.text() }
 }
 
-fn read_results(file: cli.FileOrDash) -> Results {
+fn read_results(file: cli.FileOrDash, is_raw: Bool) -> Results {
   claim if succeeds {
     any read_input(path) returned contents {
-      path == file.path() and result_file.parse_text(contents) == result
+      path == file.path() and result_file.parse(contents, is_raw) == result
     }
   }
 
-  contents = read_input(file.path())
-  result_file.parse_text(contents) catch reason {
-    fail NotResults { source: source_name(file), reason }
+  source = source_name(file)
+  contents = read_input(file.path()) catch e {
+    if is_raw and e.reason is :too_large {
+      fail NotResults { source, reason: :larger_than(max_file_bytes) }
+    }
+
+    fail e
   }
+
+  result_file.parse(contents, is_raw) catch reason { fail NotResults { source, reason } }
 }
 
 fn load(path: Path) -> Sweep {
@@ -166,9 +173,10 @@ fn run(command: Command) -> u8 {
       :check(kernel, options) => parse_limits(options.limit) returns limits
         and is_verdict(Sweep.of(kernel), limits, io.printed(), result)
         and report_on(Sweep.of(kernel), options.save?.path(), limits) returned _
-      :measure(function, file, input, options) => any read_results(from) returned results {
+      :measure(function, file, input, options) => any read_results(from, is_raw) returned results {
         spec sweep = Sweep { kernel: input.name else source_name(file), function, results }
         identical(from, file)
+          and is_raw == input.raw
           and parse_limits(options.limit) returns limits
           and is_verdict(sweep, limits, io.printed(), result)
           and report_on(sweep, options.save?.path(), limits) returned _
@@ -196,7 +204,7 @@ fn run(command: Command) -> u8 {
     == (Limits.parse failed _
       or io.read failed _
       or io.read_stdin failed _
-      or result_file.parse_text failed _
+      or result_file.parse failed _
       or Sweep.decode failed _
       or Comparison.of failed _
       or io.save failed _
@@ -215,7 +223,7 @@ fn run(command: Command) -> u8 {
       limits = parse_limits(options.limit)
       kernel = input.name else source_name(file)
       report_on(
-        Sweep { kernel, function, results: read_results(file) },
+        Sweep { kernel, function, results: read_results(file, input.raw) },
         options.save?.path(),
         limits,
       )

@@ -346,12 +346,17 @@ test "measure reports on a file, holds it to limits, and saves what compare take
 
 test "a kernel's results get check's report and saved file, however they arrive" with scenarios {
   sweep = Sweep.of(:exp_half)
-  contents = each(result_lines(sweep.results), pair_lines(sweep.results))
+  (flag, contents) = each(
+    ("", result_lines(sweep.results).into_bytes()),
+    ("", pair_lines(sweep.results).into_bytes()),
+    ("--raw", sweep.results.flat_map(each => each.le_bytes())),
+  )
   with_tool(() => {
     checked = run_command("check exp-half")
     write_file("exp-half", contents)
-    expect run_command("measure exp exp-half --save a.json") == checked
-    expect run_command("measure exp - --name exp-half --save b.json", input: contents) == checked
+    expect run_command("measure exp exp-half {flag} --save a.json") == checked
+    expect run_command("measure exp - {flag} --name exp-half --save b.json", input: contents)
+      == checked
     expect read_file("a.json") == sweep.encode() and read_file("b.json") == sweep.encode()
   })
 }
@@ -395,5 +400,81 @@ test "measure refuses bad limits before it reads, and a missing file" with scena
     expect run_command("measure exp gone.txt --limit 1 --limit=1")
       == refusal("--limit: was given twice (see --help)")
     expect run_command("measure exp gone.txt") == refusal(`"gone.txt": no such file or folder`)
+  })
+}
+
+test "raw results come from standard input, and no number allows a NaN mismatch" with scenarios {
+  stdout = """
+    flat: sigmoid on all 65,536 inputs
+
+    Worst error: NaN mismatch, in nans
+      input      0x7c01 (NaN)
+      returned   0x3830 (0.5234375)
+      expected   0x7e00 (NaN)
+      reference  NaN
+
+    normal: 48,347 inputs, worst 13,359 ulp
+      input 0xc8da (-9.703125), returned 0x3830 (0.5234375), expected 0x0401 (0.00006109476)
+                  0 ulp      32  #
+                  1 ulp      64  #
+                2-3 ulp     129  #
+                4-7 ulp     256  #
+               8-15 ulp     513  #
+              16-31 ulp   1,272  ##
+              32-63 ulp  17,895  ###############
+             64-127 ulp   3,010  ###
+            128-255 ulp   2,275  ##
+            256-511 ulp   2,273  ##
+          512-1,023 ulp  17,375  ###############
+        1,024-2,047 ulp     877  #
+        2,048-4,095 ulp     819  #
+        4,096-8,191 ulp     875  #
+       8,192-16,383 ulp     682  #
+
+    zeros: 12,204 inputs, worst 14,384 ulp
+      input 0xcc56 (-17.34375), returned 0x3830 (0.5234375), expected 0x0000 (0)
+              32-63 ulp       2  #
+       8,192-16,383 ulp  12,202  ########################################
+
+    subnormals: 2,937 inputs, worst 14,383 ulp
+      input 0xcc0f (-16.234375), returned 0x3830 (0.5234375), expected 0x0001 (5.9604645e-8)
+              32-63 ulp   2,046  ############################
+       8,192-16,383 ulp     891  #############
+
+    infinities: 2 inputs, worst 14,384 ulp
+      input 0xfc00 (-Infinity), returned 0x3830 (0.5234375), expected 0x0000 (0)
+          512-1,023 ulp       1  ####################
+       8,192-16,383 ulp       1  ####################
+
+    nans: 2,046 inputs, worst NaN mismatch
+      input 0x7c01 (NaN), returned 0x3830 (0.5234375), expected 0x7e00 (NaN)
+           NaN mismatch   2,046  ########################################
+
+    overflow: 0 inputs
+
+    Limits
+      normal: at most 65,535 ulp, 0 over
+      zeros: at most 65,535 ulp, 0 over
+      subnormals: at most 65,535 ulp, 0 over
+      infinities: at most 65,535 ulp, 0 over
+      nans: at most 65,535 ulp, 2,046 over
+      overflow: at most 65,535 ulp, 0 over
+    Over the limits: 2,046 inputs.
+
+    """
+  with_tool(() => {
+    expect run_command(
+      "measure sigmoid - --raw --name flat --limit 65535",
+      input: "08".repeat(65_536),
+    ) == CommandResult { exit_code: 1, stdout }
+  })
+}
+
+test "a raw file of the wrong size is refused with both sizes" with scenarios {
+  with_tool(() => {
+    write_file("r.bin", "08".repeat(65_536) + "\n")
+    expect run_command("measure exp r.bin --raw --save a.json")
+      == refusal(`"r.bin": expected 131,072 bytes, but it has 131,073`)
+    expect read_file("a.json") is none
   })
 }

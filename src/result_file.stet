@@ -7,6 +7,10 @@ pub type LineProblem = malformed | has_input | lacks_input | repeated(u16) | one
 pub type BadResults =
   | bad_line(number: Size, problem: LineProblem)
   | missing(count: Size, lowest: u16)
+  | wrong_size(bytes: Size)
+  | larger_than(bytes: Size)  // a raw file that wasn't read to its end
+
+const raw_size = 2 * pattern_count
 
 fn input_text(input: u16) -> Text { "0x{Int(input).hex(4)}" }
 
@@ -26,6 +30,8 @@ pub fn BadResults.message(self) -> Text {
     :missing(1, lowest) => "1 input is missing, which is {input_text(lowest)}"
     :missing(count, lowest) =>
       "{count.with_commas()} inputs are missing, and the lowest is {input_text(lowest)}"
+    :wrong_size(bytes) => "expected 131,072 bytes, but it has {bytes.with_commas()}"
+    :larger_than(bytes) => "expected 131,072 bytes, but it has more than {bytes.with_commas()}"
   }
 }
 
@@ -68,4 +74,13 @@ pub fn parse_text(text: [u8]) -> Results {
   }
 
   given.results.map(each => each else panic("none is missing"))
+}
+
+pub fn parse_raw(raw: [u8]) -> Results {
+  if raw.size != raw_size { fail BadResults.wrong_size(raw.size) }
+  List.filled_by(pattern_count, input => raw.le16(2 * input) else panic("the size was checked"))
+}
+
+pub fn parse(contents: [u8], is_raw: Bool) -> Results {
+  if is_raw { parse_raw(contents) } else { parse_text(contents) }
 }

@@ -58,3 +58,13 @@ expect BadResults.missing(1, 0x7c01).message() == "1 input is missing, which is 
 
 expect BadResults.bad_line(65_537, :one_too_many).message()
   == "line 65537: there are more than 65,536 results"
+
+test "a raw file has the results in order, low byte first" {
+  raw = all_results().flat_map(each => [u8(each % 256), u8(each / 256)])
+  expect parse_raw(raw) == all_results()
+}
+
+test "a raw file of any other size is refused" {
+  size = each(0, 1, 65_536, 131_070, 131_071, 131_073, 131_074, 262_144)
+  expect parse_raw(List.filled(size, u8(0))) fails BadResults.wrong_size(n) and n == size
+}
