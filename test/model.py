@@ -74,8 +74,12 @@ def bucket_text(size):
     return f"{low:,}-{2 * low - 1:,} ulp"
 
 
+def attempt(*arguments):
+    return subprocess.run([os.environ["PROGRAM"], *arguments], capture_output=True, text=True)
+
+
 def run(*arguments, exit_code=0):
-    done = subprocess.run([os.environ["PROGRAM"], *arguments], capture_output=True, text=True)
+    done = attempt(*arguments)
     assert (done.returncode, done.stderr) == (exit_code, ""), (arguments, done)
     return done.stdout
 
@@ -119,12 +123,17 @@ def check_section(text, name, inputs, errors):
 
 
 def check_kernel(kernel, answers):
-    _, summary, *parts = run("check", kernel, "--save", f"{kernel}.json").split("\n\n")
+    report = run("check", kernel, "--save", f"{kernel}.json")
     with open(f"{kernel}.json") as file:
         saved = json.load(file)
     expected = answers[saved["function"]]
     sweep = measure(kernel, saved["results"], expected)
-    errors = sweep.errors
+    check_report(report, sweep.errors, expected)
+    return saved["function"], sweep
+
+
+def check_report(report, errors, expected):
+    _, summary, *parts = report.split("\n\n")
     sections = [section(VALUES[bits], VALUES[expected[bits]]) for bits in PATTERNS]
 
     worst = max(PATTERNS, key=errors.__getitem__)
@@ -135,7 +144,6 @@ def check_kernel(kernel, answers):
 
     for name, text in zip(SECTIONS, parts, strict=True):
         check_section(text, name, [bits for bits in PATTERNS if sections[bits] == name], errors)
-    return saved["function"], sweep
 
 
 def count_text(count):
@@ -168,12 +176,16 @@ def table_row(name, inputs, earlier, later):
     return [name, *worst, f"{better:,}", f"{worse:,}"]
 
 
-def check_comparisons(function, expected, sweeps):
-    """Compares each sweep with each other one, in both directions."""
+def section_members(expected):
     members = {name: [] for name in SECTIONS}
     for bits in PATTERNS:
         members[section(VALUES[bits], VALUES[expected[bits]])].append(bits)
+    return members
 
+
+def check_comparisons(function, expected, sweeps):
+    """Compares each sweep with each other one, in both directions."""
+    members = section_members(expected)
     for earlier, later in itertools.permutations(sweeps, 2):
         lines = verdict_lines(earlier, later, expected)
         exit_code = 1 if lines[0].startswith("Regression") else 0
@@ -199,6 +211,128 @@ def damaged_sweeps(function, expected):
         yield measure(f"{function}-damaged-{count}", results, expected)
 
 
+def write(name, contents):
+    with open(name, "wb") as file:
+        file.write(contents)
+
+
+def limits_verdict(limits, members, errors):
+    """The text and the exit code. The limit of a bare item is under the name None."""
+    text, total = "\nLimits\n", 0
+    for name, inputs in members.items():
+        limit = limits.get(name, limits.get(None, 0))
+        if limit == "any":
+            text += f"  {name}: no limit\n"
+            continue
+        over = sum(errors[bits] > limit for bits in inputs)
+        text += f"  {name}: at most {limit:,} ulp, {over:,} over\n"
+        total += over
+    if total == 0:
+        return text + "Within the limits.\n", 0
+    return text + f"Over the limits: {count_text(total)}.\n", 1
+
+
+def check_limits(function, expected, sweep):
+    """Measures a raw file, with limits that are mostly at a section's worst error or just below."""
+    write("results.bin", struct.pack("<65536H", *sweep.results))
+    command = ["measure", function, "results.bin", "--raw"]
+    report = run(*command)
+    check_report(report, sweep.errors, expected)
+
+    members = section_members(expected)
+    rng = random.Random(sweep.name)
+    for _ in range(6):
+        limits = {}
+        for name in rng.sample([None, *SECTIONS], rng.randint(1, 7)):
+            worst = max((sweep.errors[bits] for bits in members.get(name, PATTERNS)), default=0)
+            edge = min(worst, 65535)
+            limits[name] = rng.choice([edge, edge, max(edge - 1, 0), edge // 2, "any"])
+        items = ",".join(f"{name}={n}" if name else f"{n}" for name, n in limits.items())
+        verdict, exit_code = limits_verdict(limits, members, sweep.errors)
+        assert run(*command, "--limit", items, exit_code=exit_code) == report + verdict, items
+
+
+NUMBER = rb"(?:0[xX])?([0-9a-fA-F]{1,4})"
+LINE = re.compile(rb"[ \t]*(?:%b(?:[ \t]+%b)?[ \t]*)?(?:(?:#|//).*)?" % (NUMBER, NUMBER))
+
+
+def read_results(text):
+    """The results in a text file, or else a pattern for the message that refuses it."""
+    results, widths = {}, set()
+    for number, line in enumerate(re.split(rb"\r?\n", text), 1):
+        match = LINE.fullmatch(line)
+        if not match:
+            return f": line {number}: "
+        numbers = [int(digits, 16) for digits in match.groups() if digits]
+        if numbers:
+            widths.add(len(numbers))
+            bits = numbers[0] if len(numbers) == 2 else len(results)
+            if len(widths) > 1 or bits in results or bits not in PATTERNS:
+                return f": line {number}: "
+            results[bits] = numbers[-1]
+    missing = [bits for bits in PATTERNS if bits not in results]
+    if missing:
+        return f": {count_text(len(missing))} (is|are) missing, .* 0x{missing[0]:04x}$"
+    return [results[bits] for bits in PATTERNS]
+
+
+def untidy_lines(rng, has_inputs):
+    """Random results, written in every way that's allowed."""
+    rows = [[bits, rng.randrange(65536)][not has_inputs :] for bits in PATTERNS]
+    if has_inputs:
+        rng.shuffle(rows)
+    for row in rows:
+        words = [rng.choice(["%x", "%04X", "0x%03x", "%#X"]) % number for number in row]
+        yield (
+            rng.choice(["", "", " \t", "\n", "# 1\r\n"])
+            + rng.choice([" ", "\t", " \t "]).join(words)
+            + rng.choice(["", "", "\t", "#2", " // 3 4"])
+            + rng.choice(["\n", "\r\n"])
+        ).encode()
+
+
+def damaged_text(rng, lines):
+    """Drops or repeats a line, changes a byte, or cuts the file short. It may still be good."""
+    lines = list(lines)
+    at = rng.choice([0, 1, rng.randrange(len(lines)), len(lines) - 1])
+    line = lines[at]
+    cut = rng.randrange(len(line))
+    kind = rng.randrange(6)
+    if kind == 0:
+        lines[at] = rng.choice([b"", line + line, rng.choice(lines)])
+    elif kind == 1:
+        lines[at:] = [line[:cut]]
+    else:
+        byte = bytes([rng.choice(b"00fxg#/ \t\r\n\x0c\x00\xff")])
+        lines[at] = line[:cut] + byte + line[cut + kind % 2 :]
+    return b"".join(lines)
+
+
+def check_text(text):
+    write("results.txt", text)
+    write("results.json", b"null")
+    done = attempt("measure", "exp", "results.txt", "--save", "results.json")
+    with open("results.json") as file:
+        saved = json.load(file)
+    answer = read_results(text)
+    if isinstance(answer, str):
+        assert (done.returncode, done.stdout, saved) == (2, "", None), (answer, done)
+        assert re.search(answer, done.stderr), (answer, done)
+    else:
+        assert (done.returncode, done.stderr) == (0, ""), done
+        assert saved == {"kernel": "results.txt", "function": "exp", "results": answer}
+
+
+def check_text_files():
+    rng = random.Random(1)
+    for has_inputs in (False, True):
+        lines = list(untidy_lines(rng, has_inputs))
+        assert len(read_results(b"".join(lines))) == 65536
+        check_text(b"".join(lines))
+        for _ in range(60):
+            check_text(damaged_text(rng, lines))
+
+
 def main():
     answers = {name: [nearest(f(Decimal(x))) for x in VALUES] for name, f in FUNCTIONS.items()}
     for function, expected in answers.items():
@@ -206,7 +340,11 @@ def main():
     checked = [check_kernel(line.split()[0], answers) for line in run("list").splitlines()]
     for function, expected in answers.items():
         sweeps = [sweep for kind, sweep in checked if kind == function]
-        check_comparisons(function, expected, sweeps + list(damaged_sweeps(function, expected)))
+        sweeps += damaged_sweeps(function, expected)
+        check_comparisons(function, expected, sweeps)
+        for sweep in sweeps:
+            check_limits(function, expected, sweep)
+    check_text_files()
 
 
 main()

@@ -46,6 +46,8 @@ if [ -w /dev/full ]; then
   expect_exit 2 to_full_disk "$PROGRAM" compare single.json half.json
   expect_exit 2 to_full_disk "$PROGRAM" check exp-half --save unprinted.json
   cmp half.json unprinted.json
+  expect_exit 2 to_full_disk "$PROGRAM" check exp-half --limit any
+  expect_exit 2 to_full_disk "$PROGRAM" check exp-half --limit 0
 fi
 
 # A report may be padded to 16 MiB, and no further.
@@ -65,3 +67,34 @@ from_long_pipe() { { head -c 200000000 /dev/zero 2> /dev/null && touch drained; 
 expect_exit 2 from_long_pipe "$PROGRAM" compare /dev/stdin single.json
 expect_text err "it's too large"
 [ ! -e drained ] || { echo "compare read all of a 200 MB pipe"; exit 1; }
+
+# The bound is the same for results, whether they come from a file or from standard input.
+for flag in '' --raw; do
+  expect_exit 2 from_long_pipe "$PROGRAM" measure exp - $flag
+  [ ! -e drained ] || { echo "measure read all of a 200 MB pipe"; exit 1; }
+done
+expect_text err 'expected 131,072 bytes, but it has more than 16,777,216'
+
+piped() { cat padded.txt | "$@"; }
+yes 3c00 | head -n 65536 > ones.txt
+expect_exit 0 "$PROGRAM" measure exp ones.txt --name ones
+mv out ones.report
+for filler in '\n' ' ' '#'; do
+  padding=$((16 * 1024 * 1024 - $(wc -c < ones.txt)))
+  { cat ones.txt; head -c $padding /dev/zero | tr '\0' "$filler"; } > padded.txt
+  expect_exit 0 "$PROGRAM" measure exp padded.txt --name ones
+  cmp out ones.report
+  expect_exit 0 piped "$PROGRAM" measure exp - --name ones
+  cmp out ones.report
+
+  echo >> padded.txt
+  expect_exit 2 "$PROGRAM" measure exp padded.txt
+  expect_text err "it's too large"
+  expect_exit 2 piped "$PROGRAM" measure exp -
+  expect_text err "it's too large"
+done
+
+# Raw results are taken as they are, even if they begin like a byte order mark and a line ending.
+{ printf '\357\273\277\r\n\0'; head -c 131066 /dev/zero; } > raw.bin
+expect_exit 1 "$PROGRAM" measure exp - --raw --limit 1 --save raw.json < raw.bin
+expect_text raw.json '"results":[48111,3519,10,0,'
