@@ -7,6 +7,13 @@ import ./ulp
 pub type Limit = at_most(u16) | unlimited
 
 pub fn Limit.allows(self, error: ulp.Error) -> Bool {
+  claim result
+    == (self is :unlimited or (self is :at_most(most) and error is :ulps(steps) and steps <= most))
+
+  // A kernel that's right never fails, and a lost NaN never slips under a number.
+  claim if error == :ulps(0) { result }
+  claim if error == :nan_mismatch { result == (self is :unlimited) }
+
   match (self, error) {
     (:unlimited, _) => true
     (:at_most(most), :ulps(steps)) => steps <= most
@@ -58,20 +65,40 @@ fn parse_item(text: Str) -> Item {
   Item { section, limit: parse_limit(number) else fail BadLimits.bad_number(text) }
 }
 
+fn limit_in(items: [Item], section: Section?) -> Limit? {
+  items.first_where(item => item.section == section)?.limit
+}
+
 fn Limits.of(items: [Item]) -> Limits {
-  var named: [Limit?; section_count] = [none; section_count], bare: Limit? = none
-  for item in items {
-    if item.section is some(section) {
-      if named[Int(section)] is not none { fail BadLimits.repeated_section(section) }
-      named[Int(section)] = item.limit
-    } else {
-      if bare is not none { fail BadLimits.two_bare_items }
-      bare = item.limit
+  claim fails == any later in 0..items.size {
+    any earlier in 0..later { items[earlier].section == items[later].section }
+  }
+
+  // A section has its own item's limit, or else the bare one's, or else 0, in whatever order.
+  claim if succeeds {
+    every section: Section {
+      spec is_named = items.any(item => item.section == section)
+      (every item in items {
+        if item.section == section or (item.section is none and not is_named) {
+          result.on(section) == item.limit
+        }
+      })
+        and (is_named
+          or items.any(item => item.section is none)
+          or result.on(section) == :at_most(0))
+    }
+  }
+
+  for at, item in items {
+    if items[..at].any(earlier => earlier.section == item.section) {
+      section = item.section else fail BadLimits.two_bare_items
+      fail BadLimits.repeated_section(section)
     }
   }
 
   // A section that was forgotten is held to 0, so that it can't pass unnoticed.
-  Limits { by_section: arrays.map(named, limit => limit else bare else :at_most(0)) }
+  others = limit_in(items, none) else :at_most(0)
+  Limits { by_section: arrays.map(Section.all, section => limit_in(items, section) else others) }
 }
 
 // Reads a list such as "normal=1,subnormals=any,4".
@@ -84,10 +111,14 @@ fn Limits.is_over(self, measured: Measurement) -> Bool {
 }
 
 pub spec fn Limits.are_broken_by(self, sweep: Sweep) -> Bool {
-  any bits in 0..65_536 { @is_over(sweep.at(bits)) }
+  any bits in 0..65_536 {
+    not @on(sweep.at(bits).section()).allows(sweep.at(bits).error())
+  }
 }
 
 pub fn Limits.count_over(self, measurements: [Measurement]) -> Size {
+  claim (result == 0) == every m in measurements { @on(m.section()).allows(m.error()) }
+
   measurements.count(measured => @is_over(measured))
 }
 

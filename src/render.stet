@@ -145,6 +145,22 @@ pub fn report_text(sweep: Sweep) -> Text {
 }
 
 fn limit_line(section: Section, limits: Limits, measurements: [Measurement]) -> Text {
+  claim match limits.on(section) {
+    :unlimited => result == "  " + section.name + ": no limit\n"
+    :at_most(most) => result
+      == "  "
+        + section.name
+        + ": at most "
+        + decimal_with_commas(most)
+        + " ulp, "
+        + decimal_with_commas(
+          measurements.count(
+            m => m.section() == section and not limits.on(section).allows(m.error())
+          )
+        )
+        + " over\n"
+  }
+
   :at_most(most) = limits.on(section) else return "  {section.name}: no limit\n"
   over = limits.count_over_in(section, measurements)
   "  {section.name}: at most {Int(most).with_commas()} ulp, {over.with_commas()} over\n"
@@ -152,6 +168,18 @@ fn limit_line(section: Section, limits: Limits, measurements: [Measurement]) -> 
 
 // This follows the report, so it begins with a blank line.
 pub fn limits_text(sweep: Sweep, limits: Limits) -> Text {
+  claim never panics
+  claim result
+    == "\nLimits\n"
+      + Section.all.flat_map(section => limit_line(section, limits, sweep.measurements()).bytes)
+      + if limits.are_broken_by(sweep) {
+        "Over the limits: "
+          + limits.count_over(sweep.measurements()).with_noun("input", "inputs")
+          + ".\n"
+      } else {
+        "Within the limits.\n"
+      }
+
   measurements = sweep.measurements()
   var text = "\nLimits\n"
   for section in Section.all { text.add(limit_line(section, limits, measurements)) }
