@@ -1,5 +1,5 @@
 // Reads the results that someone else's kernel wrote out.
-import ./result_line { numbers_on }
+import ./result_line { is_well_formed, numbers_on, values_on }
 import ./sweep { Results, pattern_count }
 
 pub type LineProblem = malformed | has_input | lacks_input | repeated(u16) | one_too_many
@@ -35,8 +35,37 @@ pub fn BadResults.message(self) -> Text {
   }
 }
 
+spec fn has_result(line: [u8]) -> Bool { values_on(line).size > 0 }
+
+// The input that a line is about: the one that it names, or else the next in order.
+spec fn input_on(lines: [List<u8>], at: Int) -> Int {
+  if not (0 <= at < lines.size) { return -1 }
+  if values_on(lines[at]) is [input, _] { input } else { lines[..at].count(has_result) }
+}
+
+spec fn gives(lines: [List<u8>], at: Int, input: Int) -> Bool {
+  0 <= at < lines.size and has_result(lines[at]) and input_on(lines, at) == input
+}
+
+spec fn is_given_before(lines: [List<u8>], end: Int, input: Int) -> Bool {
+  any at in 0..end { gives(lines, at, input) }
+}
+
+spec fn is_bad(lines: [List<u8>], at: Int) -> Bool {
+  if not (0 <= at < lines.size) { return false }
+  if not is_well_formed(lines[at]) { return true }
+  has_result(lines[at])
+    and (input_on(lines, at) >= 65_536
+      or is_given_before(lines, at, input_on(lines, at))
+      or any earlier in 0..at {
+        has_result(lines[earlier]) and values_on(lines[earlier]).size != values_on(lines[at]).size
+      })
+}
+
 // Takes the lines one at a time, since a list of them could be 16 times the size of the file.
 fn cut_line(text: [u8]) -> ([u8], [u8]) {
+  claim text.is_empty() or text.line_list() == [result.0] + result.1.line_list()
+
   (line, some(rest)) = text.cut('\n') else return (text, text[text.size..])
   (line.strip_suffix("\r") else line, rest)
 }
@@ -61,8 +90,63 @@ fn Given.add(edit self, line: [u8]) {
 }
 
 pub fn parse_text(text: [u8]) -> Results {
+  claim never panics
+  spec lines = text.line_list()
+  claim succeeds
+    == ((every at in 0..lines.size { not is_bad(lines, at) })
+      and every input in 0..65_536 { is_given_before(lines, lines.size, input) })
+
+  // No result is guessed or given twice, and none is dropped or shifted.
+  claim if succeeds {
+    every input in 0..65_536 {
+      any at in 0..lines.size {
+        gives(lines, at, input)
+          and every other in 0..lines.size { other == at or not gives(lines, other, input) }
+      }
+    }
+  }
+
+  claim if succeeds {
+    every at, line in lines {
+      if values_on(line).last() is some(returned) {
+        result.get(input_on(lines, at)) is some(kept) and kept == returned
+      }
+    }
+  }
+
+  // A refusal gives the first bad line, or failing that, what's missing.
+  claim succeeds or fails BadResults.bad_line(_, _) or fails BadResults.missing(_, _)
+  claim if fails BadResults.bad_line(number, _) {
+    is_bad(lines, number - 1) and every at in 0..number - 1 { not is_bad(lines, at) }
+  }
+
+  claim if fails BadResults.missing(count, lowest) {
+    (every at in 0..lines.size { not is_bad(lines, at) })
+      and count
+        == range_list(0, 65_536).count(input => not is_given_before(lines, lines.size, input))
+      and not is_given_before(lines, lines.size, lowest)
+      and every input in 0..Int(lowest) { is_given_before(lines, lines.size, input) }
+  }
+
   var given = Given { results: List.filled(pattern_count, none) }, rest = text, number = 0
   while not rest.is_empty() {
+    invariant 0 <= number <= lines.size and rest.line_list() == lines[number..]
+    invariant given.count == lines[..number].count(has_result)
+    invariant every at in 0..number { not is_bad(lines, at) }
+    invariant every at in 0..number {
+      if values_on(lines[at]).last() is some(returned) {
+        given.count > 0
+          and values_on(lines[at]).size == (if given.has_inputs { 2 } else { 1 })
+          and 0 <= input_on(lines, at) < 65_536
+          and given.results[input_on(lines, at)] is some(kept)
+          and kept == returned
+      }
+    }
+
+    invariant every input in 0..65_536 {
+      (given.results[input] is not none) == is_given_before(lines, number, input)
+    }
+
     (line, after) = cut_line(rest)
     number += 1
     given.add(line) catch problem { fail BadResults.bad_line(number, problem) }
@@ -77,6 +161,14 @@ pub fn parse_text(text: [u8]) -> Results {
 }
 
 pub fn parse_raw(raw: [u8]) -> Results {
+  claim never panics
+  claim if raw.size != 131_072 {
+    fails BadResults.wrong_size(size) and size == raw.size
+  } else {
+    succeeds
+      and every input, returned in result { returned == raw[2 * input] + 256 * raw[2 * input + 1] }
+  }
+
   if raw.size != raw_size { fail BadResults.wrong_size(raw.size) }
   List.filled_by(pattern_count, input => raw.le16(2 * input) else panic("the size was checked"))
 }
