@@ -68,11 +68,17 @@ fn list_kernels() {
 }
 
 fn parse_limits(lists: LimitLists) -> Limits? {
+  claim if succeeds { (result is none) == lists.is_empty() }
+  claim if succeeds {
+    every list in lists { result == Limits.parse(list) }
+  }
+
   if lists is [list] { Limits.parse(list) } else { none }
 }
 
 // What's printed for a sweep, and the exit code that goes with it.
 spec fn is_verdict(sweep: Sweep, limits: Limits?, printed: [u8]?, code: u8) -> Bool {
+  opaque
   if limits is some(held) {
     printed == render.report_text(sweep) + render.limits_text(sweep, held)
       and code == if held.are_broken_by(sweep) { 1 } else { 0 }
@@ -210,6 +216,16 @@ fn run(command: Command) -> u8 {
       or io.save failed _
       or io.write_stdout failed _)
 
+  // A command whose limits or input are refused saves nothing and prints nothing.
+  claim if Limits.parse failed _
+      or io.read failed _
+      or io.read_stdin failed _
+      or result_file.parse failed _ {
+    io.save never called and io.write_stdout never called
+  }
+
+  claim report_on.calls.size <= 1
+
   match command {
     :list => {
       list_kernels()
@@ -228,7 +244,15 @@ fn run(command: Command) -> u8 {
         limits,
       )
     }
-    :compare(earlier, later) => compare_reports(load(earlier.path()), load(later.path()))
+    :compare(first, second) => {
+      (earlier, later) = (load(first.path()), load(second.path()))
+      code = compare_reports(earlier, later)
+
+      // These steps keep the proof quick.
+      prove code == if has_regression(earlier, later) { 1 } else { 0 }
+      prove io.printed() == render.comparison_text(earlier, later, Comparison.of(earlier, later))
+      code
+    }
   }
 }
 

@@ -169,13 +169,12 @@ fn limit_line(section: Section, limits: Limits, measurements: [Measurement]) -> 
 // This follows the report, so it begins with a blank line.
 pub fn limits_text(sweep: Sweep, limits: Limits) -> Text {
   claim never panics
+  spec over_count = sweep.measurements().count(m => not limits.on(m.section()).allows(m.error()))
   claim result
     == "\nLimits\n"
       + Section.all.flat_map(section => limit_line(section, limits, sweep.measurements()).bytes)
       + if limits.are_broken_by(sweep) {
-        "Over the limits: "
-          + limits.count_over(sweep.measurements()).with_noun("input", "inputs")
-          + ".\n"
+        "Over the limits: " + over_count.with_noun("input", "inputs") + ".\n"
       } else {
         "Within the limits.\n"
       }
@@ -185,6 +184,9 @@ pub fn limits_text(sweep: Sweep, limits: Limits) -> Text {
   for section in Section.all { text.add(limit_line(section, limits, measurements)) }
 
   over = limits.count_over(measurements)
+
+  // This step keeps the proof quick.
+  prove (over > 0) == limits.are_broken_by(sweep)
   if over == 0 { return text + "Within the limits.\n" }
   text + "Over the limits: {over.with_noun("input", "inputs")}.\n"
 }
