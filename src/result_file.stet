@@ -132,6 +132,8 @@ pub fn parse_text(text: [u8]) -> Results {
   while not rest.is_empty() {
     invariant 0 <= number <= lines.size and rest.line_list() == lines[number..]
     invariant given.count == lines[..number].count(has_result)
+
+    // The lines so far are all good, which is why a line that's refused is the first bad one.
     invariant every at in 0..number { not is_bad(lines, at) }
     invariant every at in 0..number {
       if values_on(lines[at]).last() is some(returned) {
