@@ -36,10 +36,61 @@ To catch regressions, save a report, and compare a later one for the same functi
 
 A saved report holds every result, so they're compared input by input. It takes about 400 KB, and a file over 16 MiB is refused. `compare` exits with 1 if any input got worse, and with 0 if none did. Any command exits with 2 for a wrong argument or a file that it can't use.
 
-To check a kernel of your own, add it to src/kernels.stet, as a function from one half float to another. Take any bits from that input, since converting it to an F32 loses a NaN's sign and payload. A new function goes in src/reference.stet and test/model.py.
+To build in another kernel, add it to src/kernels.stet, as a function from one half float to another. Take any bits from that input, since converting it to an F32 loses a NaN's sign and payload. A new function goes in src/reference.stet and test/model.py.
+
+## Measuring your own kernel
+A kernel in C, on a GPU or in hardware only has to write out its 65,536 results. Here's a test loop in C, dump.c:
+
+    #include <math.h>
+    #include <stdint.h>
+    #include <stdio.h>
+    #include <string.h>
+
+    _Float16 my_exp(_Float16 x) { return expf(x); }  // Your kernel goes here.
+
+    int main(void) {
+      for (unsigned input = 0; input <= 0xffff; input++) {
+        uint16_t bits = input;
+        _Float16 x;
+        memcpy(&x, &bits, 2);
+        _Float16 y = my_exp(x);
+        memcpy(&bits, &y, 2);
+        printf("%04x %04x\n", input, bits);
+      }
+    }
+
+Run it, and hold its results to limits. The function is `exp`, `rsqrt` or `sigmoid`.
+
+    cc dump.c -lm -o dump
+    ./dump > results.txt
+    out/ulpcheck measure exp results.txt --name my_exp --limit normal=1,subnormals=1
+
+That prints the report that `check` would, and then the verdict:
+
+    Limits
+      normal: at most 1 ulp, 0 over
+      zeros: at most 0 ulp, 0 over
+      subnormals: at most 1 ulp, 0 over
+      infinities: at most 0 ulp, 0 over
+      nans: at most 0 ulp, 0 over
+      overflow: at most 0 ulp, 0 over
+    Within the limits.
+
+It exits with 0. If any input is over, the last line is like `Over the limits: 2 inputs.` and it exits with 1, which fails the build. `--save` saves either way, and `compare` takes that report like any other.
+
+**The file** may be `-`, as in `./dump | out/ulpcheck measure exp -`, and may have up to 16 MiB.
+- Either every line is `INPUT RESULT`, in any order, or every line is `RESULT`, in order from input 0x0000.
+- A number is one to four hex digits, with an optional `0x`. Blank lines are skipped, and `#` or `//` begins a comment.
+- With `--raw`, the file is instead exactly 131,072 bytes: the results in order, low byte first.
+- Anything else exits with 2, and the message gives the first bad line, the inputs that are missing, or a raw file's size.
+
+**`--limit`** works for `check` too. It takes items between commas: `SECTION=N` for one section, and a bare `N` for all that aren't named. N is 0 to 65535 ulp, or `any`.
+- A section that no item covers is held to 0.
+- A NaN mismatch exceeds every number, and only `any` allows it.
+- Returning 65,504 in place of infinity is only 1 ulp, even for exp(1000), so `--limit 1` lets it through. `overflow=0` catches it, as in `--limit 1,overflow=0`. For exp(Infinity) and rsqrt(0), which go by their inputs, that takes `infinities=0` and `zeros=0`.
 
 ## What's proved
-These hold for any results that a kernel returns or a saved report holds. "The right answer" is the double-precision reference, rounded to a half float.
+These hold for any results that a kernel returns or a file holds. "The right answer" is the double-precision reference, rounded to a half float.
 
 **An error**
 - It's 0 ulp exactly when the result has the bits of the right answer, or both are NaNs, whatever their payloads. It's a NaN mismatch exactly when just one is a NaN.
@@ -48,7 +99,18 @@ These hold for any results that a kernel returns or a saved report holds. "The r
 **A report**
 - Each of the 65,536 patterns is measured once, and is counted in exactly one section, the one that NOTES.md gives. That's `normal` exactly when the input and its right answer are both normal numbers. Each is counted in the histogram bucket that its error falls in. Printing the histograms is only tested.
 - The worst error, overall and in each section, is never below a measured one, and belongs to an input that was measured there.
-- When `check` succeeds, it exits with 0, and has printed that worst error and each section's count and worst error, each with its input if the error is above 0. With `--save`, it has saved the same results to the file that was named, in a form that `compare` reads back unchanged. That it fits in 16 MiB is only tested.
+- Unless it meets trouble, `check` or `measure` prints that worst error and each section's count and worst error, each with its input if the error is above 0. Without `--limit`, it exits with 0. With `--save`, it has saved the same results to the file that was named, in a form that `compare` reads back unchanged. That it fits in 16 MiB is only tested.
+
+**A file of results**
+- A text file is accepted exactly when every line is well formed, all that have numbers have equally many, and each of the 65,536 inputs is given exactly one result. Those are the results that are measured, each for its own input.
+- Otherwise the line that's refused is the first bad one. If there's none, the number of missing inputs and the lowest are right. Putting those in the message is only tested.
+- A raw file is accepted exactly when it has 131,072 bytes, and each result is its two bytes, low byte first. That `--raw` chooses between the two forms is only tested.
+- The report, the verdict and the saved file depend on just the results, the function, the name and the limits, whether the results came from a built-in kernel, a file or standard input.
+
+**Limits**
+- Each section is held to its own item, or else the bare one, or else 0, in whatever order they come. A repeated section or two bare items are refused. Reading the items from the text of the list is only tested.
+- An input is over exactly when its error is above its section's number, or is a NaN mismatch in a section that has a number.
+- Unless it meets trouble, a command with limits prints the unchanged report, and each section's limit with how many inputs are over it. Then it prints "Over the limits" with their total and exits with 1 if any input is over, and prints "Within the limits" and exits with 0 if none is.
 
 **A comparison**
 - Unless it meets trouble, `compare` prints "Regression" and exits with 1 if some input's error has grown from the first file to the second, and prints "No regression" and exits with 0 if none has.
@@ -56,10 +118,11 @@ These hold for any results that a kernel returns or a saved report holds. "The r
 - It lists ten of the inputs that got worse, or all if there are fewer, each once and with the largest error first. None that it leaves out has a larger error, and it says how many those are.
 
 **Trouble**
-- A command line that's refused exits with 2, and so does help that can't be printed. Otherwise a command exits with 2 exactly when a file can't be read or saved, a file is refused as a report, the functions differ, or it can't print.
-- `check` saves before it prints, so lost output never costs the file. No command changes a file in any other way.
-- No command takes in more than 16 MiB of a file. That `compare` accepts that much is only tested.
-- Reading a file, however damaged, can't crash. Nor can working out the text of a report or a comparison from the results, short of running out of memory.
+- A command line that's refused exits with 2, and so does help that can't be printed. Otherwise a command exits with 2 exactly when its limits are refused, a file or standard input can't be read, a file can't be saved, its input is refused as a report or as results, the functions differ, or it can't print.
+- If its limits or its results are refused or can't be read, a command prints no report and saves nothing.
+- `check` and `measure` save before they print, so lost output never costs the file. No command changes a file in any other way.
+- No command takes in more than 16 MiB of a file or of standard input. That `compare` and `measure` accept that much is only tested.
+- Parsing a saved report or a file of results, however damaged, can't crash. Nor can working out the text of a report, a verdict or a comparison from the results, short of running out of memory.
 
 ## What's only tested
 - That the rounded reference is the correctly rounded value. It's checked on every input of each function against a 50-digit model, in test/model.py.
@@ -67,5 +130,6 @@ These hold for any results that a kernel returns or a saved report holds. "The r
 - That a kernel is handed each NaN with its own bits, which is tried on `exp-half`. What each kernel computes is only spot-checked.
 - The rest of the text: the histograms, the returned, expected and reference values, setting a comparison's rows out as a table, the kernels' names, and `list`. So is how a half float is spelled, which is read back for every pattern.
 - That of equal errors, the input with the lowest bits is the one that's printed. The model checks this, with the figures of all nine reports and of 90 comparisons.
-- Which command lines and which damaged reports are refused, the help, and the messages for trouble.
+- The whole way from a file to a verdict. The model checks 108 lists of limits on raw files, and 122 untidy or damaged text files.
+- Which command lines, which items of a `--limit` and which damaged reports are refused, the help, and the messages for trouble.
 - That `--save` leaves the old report or the new one, and never a part, after a crash, a failing disk or a second run at the same time.
