@@ -1,5 +1,4 @@
 // How wrong each section of a report may be, and how many inputs are more wrong than that.
-import arrays
 import ./measurement { Measurement, Section }
 import ./sweep { Sweep }
 import ./ulp
@@ -98,7 +97,9 @@ fn Limits.of(items: [Item]) -> Limits {
 
   // A section that was forgotten is held to 0, so that it can't pass unnoticed.
   others = limit_in(items, none) else :at_most(0)
-  Limits { by_section: arrays.map(Section.all, section => limit_in(items, section) else others) }
+  var by_section = [others; section_count]
+  for at, section in Section.all { by_section[at] = limit_in(items, section) else others }
+  Limits { by_section }
 }
 
 // Reads a list such as "normal=1,subnormals=any,4".
