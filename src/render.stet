@@ -166,29 +166,31 @@ fn limit_line(section: Section, limits: Limits, measurements: [Measurement]) -> 
   "  {section.name}: at most {Int(most).with_commas()} ulp, {over.with_commas()} over\n"
 }
 
+fn limits_verdict(sweep: Sweep, limits: Limits) -> Text {
+  spec over_count = sweep.measurements().count(m => not limits.on(m.section()).allows(m.error()))
+  claim if limits.are_broken_by(sweep) {
+    result == "Over the limits: " + over_count.with_noun("input", "inputs") + ".\n"
+  } else {
+    result == "Within the limits.\n"
+  }
+
+  over = limits.count_over(sweep.measurements())
+  if over == 0 { return "Within the limits.\n" }
+  "Over the limits: {over.with_noun("input", "inputs")}.\n"
+}
+
 // This follows the report, so it begins with a blank line.
 pub fn limits_text(sweep: Sweep, limits: Limits) -> Text {
   claim never panics
-  spec over_count = sweep.measurements().count(m => not limits.on(m.section()).allows(m.error()))
   claim result
     == "\nLimits\n"
       + Section.all.flat_map(section => limit_line(section, limits, sweep.measurements()).bytes)
-      + if limits.are_broken_by(sweep) {
-        "Over the limits: " + over_count.with_noun("input", "inputs") + ".\n"
-      } else {
-        "Within the limits.\n"
-      }
+      + limits_verdict(sweep, limits)
 
   measurements = sweep.measurements()
   var text = "\nLimits\n"
   for section in Section.all { text.add(limit_line(section, limits, measurements)) }
-
-  over = limits.count_over(measurements)
-
-  // This step keeps the proof quick.
-  prove (over > 0) == limits.are_broken_by(sweep)
-  if over == 0 { return text + "Within the limits.\n" }
-  text + "Over the limits: {over.with_noun("input", "inputs")}.\n"
+  text + limits_verdict(sweep, limits)
 }
 
 fn worst_cell(tally: Tally) -> Text {
