@@ -1,8 +1,7 @@
 # Notes
 
 ## Open questions
-- **Should a text file have to end with a line break?** The last line may lack one, so a file that's cut off inside its very last number, as `7e` for `7e00`, is measured as it stands. A cut anywhere earlier is refused.
-- **Should `--save` refuse the file that's being measured?** Here `measure exp r.txt --save r.txt` replaces the results with the report, which holds them all.
+- **What if two files give one input different results?** The ticket only says that an overlap is counted once. Keeping either result would drop the other, against rule 6, and the order of the files could decide the verdict, against rule 7. So the later line is a bad line, even if both results are NaNs. A shard that dies inside its last number, as `7e` for `7e00`, is refused for this too, so that line has to be deleted by hand.
 
 ## Rules that must always hold
 1. An error is 0 ulp exactly when the result is the correctly rounded value.
@@ -10,8 +9,8 @@
 3. Each of the 65,536 patterns is run, and is counted in exactly one section. No edge case is counted as normal.
 4. The worst error reported is never below any measured error, and the input shown really has that error.
 5. A comparison never passes if an input has got worse, and never fails if none has.
-6. A report comes only from a file that gives each of the 65,536 inputs exactly one result, and measures just those results. None is guessed, dropped or shifted.
-7. The same results get the same report, but for the name, however they arrive.
+6. A report comes only from a file, or several together, that give each of the 65,536 inputs exactly one result, and measures just those results. None is guessed, dropped or shifted.
+7. The same results get the same report, but for the name, however they arrive. So however a good file of pairs is split between its lines, the parts get the report of the whole.
 8. With limits, a command exits with 0 only if no input is over, and with 1 only if one is.
 
 ## Other rules
@@ -23,7 +22,7 @@
 - The overall worst error covers the edge sections too. Of equal errors, the input with the lowest bit pattern is shown.
 - A histogram's buckets double in width, and empty ones aren't printed.
 - Without `--limit`, `check` and `measure` exit with 0 however large the errors are.
-- `--save` replaces the file if it exists. The file is JSON, with `kernel`, `function` and `results`, which has the bits of each result in the order of the inputs' bits.
+- `--save` replaces the file if it exists, even one that's being measured. The file is JSON, with `kernel`, `function` and `results`, which has the bits of each result in the order of the inputs' bits.
 - `--save` refuses a named pipe or `>(gzip)` with 2, since a save replaces the file whole. `--save /dev/stdout` prints the JSON and then the report.
 - A regression is any input whose error has grown, even if the kernel is better on the whole. So going from `exp-half` to `exp-single` is one, with 46 inputs worse and 8,617 better.
 - `compare` lists at most ten of the inputs that got worse, those with the largest errors now. Of equal errors, the lowest bit pattern comes first.
@@ -33,11 +32,18 @@
 ### Measuring a file
 - A kernel's name is `--name`, or else FILE as typed, or `stdin` for `-`. It's saved as it is, and printed with U+FFFD in place of each control character.
 - A number is one to four hex digits, with an optional `0x`, in either case. Only spaces and tabs separate or surround numbers. `#` or `//` begins a comment, which may hold any bytes.
-- Lines end in LF or CRLF, which the last may lack. Outside a comment, any other CR makes a bad line, and so does a byte order mark.
+- Lines end in LF or CRLF, which the last may lack. So a file that's cut off inside its very last number is measured as it stands. Outside a comment, any other CR makes a bad line, and so does a byte order mark.
 - Either every line with a number is `RESULT`, in order from input 0x0000, or every one is `INPUT RESULT`, in any order. The first decides which.
 - A repeated input is a bad line, even with the same result, and so is a 65,537th result. The message gives the first bad line, counting every line from 1. Failing that, it says how many inputs are missing, and the lowest.
 - A raw file is exactly 131,072 bytes, low byte first. The message for another size gives both, or says that the file is over 16 MiB.
 - A file or standard input that's refused, or is over 16 MiB, exits with 2, with no report printed or saved.
+
+### Measuring several files
+- Each is read by the rules for lines above, but every line with a number is `INPUT RESULT`. A file may have any of the inputs, or none, and may be named twice.
+- An input that's in several files, with the same bits for its result, is counted once. Within one file, a repeated input is still a bad line.
+- Files are read in the order given, and each may have 16 MiB. The message names the file that has the first bad line or can't be read, and counts from that file's first line. Failing that, it says how many inputs are in no file, and the lowest. These exit with 2, with no report printed or saved.
+- The kernel's name is `--name`, or else the first file's and the number of others, as in `part1.txt and 3 more` or `stdin and 1,023 more`.
+- A second `-`, or `--raw` with several files, exits with 2 before anything is read.
 
 ### Limits
 - `--limit` has items between commas, in any order: `SECTION=N`, and a bare `N` for the sections that aren't named. A section that no item covers is held to 0.
