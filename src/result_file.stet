@@ -2,34 +2,47 @@
 import ./result_line { is_well_formed, numbers_on, values_on }
 import ./sweep { Results, pattern_count }
 
-pub type LineProblem = malformed | has_input | lacks_input | repeated(u16) | one_too_many
+pub type LineProblem =
+  | malformed
+  | has_input
+  | lacks_input
+  | repeated(u16)
+  | one_too_many
+  | not_a_pair  // in one of several files
+  | disagrees(input: u16, returned: u16, earlier: u16)
 
 pub type BadResults =
   | bad_line(number: Size, problem: LineProblem)
   | missing(count: Size, lowest: u16)
+  | in_no_file(count: Size, lowest: u16)
   | wrong_size(bytes: Size)
   | larger_than(bytes: Size)  // a raw file that wasn't read to its end
 
 const raw_size = 2 * pattern_count
 
-fn input_text(input: u16) -> Text { "0x{Int(input).hex(4)}" }
+fn bits_text(bits: u16) -> Text { "0x{Int(bits).hex(4)}" }
 
 fn LineProblem.message(self) -> Text {
   match self {
     :malformed => "expected RESULT or INPUT RESULT, each of one to four hex digits"
     :has_input => "expected RESULT alone, as on the lines before it"
     :lacks_input => "expected INPUT RESULT, as on the lines before it"
-    :repeated(input) => "input {input_text(input)} already has a result"
+    :repeated(input) => "input {bits_text(input)} already has a result"
     :one_too_many => "there are more than 65,536 results"
+    :not_a_pair => "with several files, expected INPUT RESULT, each of one to four hex digits"
+    :disagrees(input, returned, earlier) => "input {bits_text(input)} has {bits_text(returned)}, but {bits_text(earlier)} in an earlier file"
   }
 }
 
 pub fn BadResults.message(self) -> Text {
   match self {
     :bad_line(number, problem) => "line {number}: {problem.message()}"
-    :missing(1, lowest) => "1 input is missing, which is {input_text(lowest)}"
+    :missing(1, lowest) => "1 input is missing, which is {bits_text(lowest)}"
     :missing(count, lowest) =>
-      "{count.with_commas()} inputs are missing, and the lowest is {input_text(lowest)}"
+      "{count.with_commas()} inputs are missing, and the lowest is {bits_text(lowest)}"
+    :in_no_file(1, lowest) => "1 input is in no file, which is {bits_text(lowest)}"
+    :in_no_file(count, lowest) =>
+      "{count.with_commas()} inputs are in no file, and the lowest is {bits_text(lowest)}"
     :wrong_size(bytes) => "expected 131,072 bytes, but it has {bytes.with_commas()}"
     :larger_than(bytes) => "expected 131,072 bytes, but it has more than {bytes.with_commas()}"
   }
@@ -63,7 +76,7 @@ spec fn is_bad(lines: [List<u8>], at: Int) -> Bool {
 }
 
 // Takes the lines one at a time, since a list of them could be 16 times the size of the file.
-fn cut_line(text: [u8]) -> ([u8], [u8]) {
+pub fn cut_line(text: [u8]) -> ([u8], [u8]) {
   claim text.is_empty() or text.line_list() == [result.0] + result.1.line_list()
 
   (line, some(rest)) = text.cut('\n') else return (text, text[text.size..])

@@ -1,0 +1,64 @@
+import random
+import ./result_file
+
+// Each input has a different result, and never itself, so any shift or swap shows.
+fn result_for(input: Int) -> u16 { u16.wrap(input * 40_503 + 1) }
+
+fn pair_lines() -> List<Text> {
+  List.filled_by(65_536, input => "{input.hex(4)} {Int(result_for(input)).hex(4)}\n")
+}
+
+fn join(texts: [Text]) -> Results {
+  var shards = Shards()
+  for text in texts { shards.add(text) }
+  shards.results()
+}
+
+test "however a file is split between its lines, the parts give the results of the whole" {
+  var lines = pair_lines(), rng = random.new(1)
+  rng.shuffle(edit lines)
+  lines.insert(0, "# input result\r\n")
+  parts = lines.chunks(each(1, 7, 20_000, 65_536)).map(part => part.join(""))
+  expect join(parts) == result_file.parse_text(lines.join(""))
+}
+
+test "files may overlap, be empty and come in any order" {
+  lines = pair_lines()
+  (low, high) = (lines[..40_000].join(""), lines[39_000..].join("").trim_end())
+  texts: List<Text> = each([low, high], [high, "", low, "// idle"], [low, low, high, lines[9]])
+  expect join(texts) == List.filled_by(65_536, result_for)
+}
+
+test "the first bad line is counted from the start of its own file" {
+  (text, number, problem) = each(
+    ("# shard 2\n1 3c00\n2 3c00\n1 3c00\nx", 4, LineProblem.repeated(1)),
+    ("2 3c00\n\n2 3c01\n", 3, LineProblem.repeated(2)),
+    ("3c00\n3c00\n", 1, LineProblem.not_a_pair),
+    ("2 3c00\r\n3", 2, LineProblem.not_a_pair),
+    ("2 3 4\n", 1, LineProblem.not_a_pair),
+    ("2 3c00\r", 1, LineProblem.not_a_pair),
+    ("\u{feff}2 3c00\n", 1, LineProblem.not_a_pair),
+  )
+  expect join(["0 3c00\n1 3c00\n", text]) fails BadResults.bad_line(n, p)
+    and n == number
+    and p == problem
+}
+
+test "two results for one input are refused, even two zeros or two NaNs" {
+  (first, second) = each((0x3c00, 0x3c01), (0x7e, 0x7e00), (0, 0x8000), (0x7e00, 0x7e01))
+  texts = ["5 {first.hex(1)}", "6 0", "4 0\n5 {second.hex(1)}\nx"]
+  expect join(texts) fails BadResults.bad_line(2, problem)
+    and problem == :disagrees(5, u16(second), u16(first))
+}
+
+test "a file after a whole run is still looked at" {
+  expect join([pair_lines().join(""), "0 2"]) fails :bad_line(1, :disagrees(0, 2, 1))
+}
+
+test "an overlap can't make up for an input that's in no file" {
+  lines = pair_lines()
+  expect join(["", "# 1"]) fails :in_no_file(65_536, 0)
+  expect join([lines[..9].join(""), lines[8], lines[10..].join("")]) fails :in_no_file(1, 9)
+}
+
+expect BadResults.in_no_file(1, 9).message() == "1 input is in no file, which is 0x0009"
