@@ -2,7 +2,6 @@
 import cli
 import io
 import json
-import system
 import unicode
 import ./comparison { Comparison, has_regression }
 import ./kernels { Kernel }
@@ -10,20 +9,26 @@ import ./limits { Limits }
 import ./reference { Function }
 import ./render
 import ./result_file { BadResults }
+import ./shards { Shards }
 import ./sweep { Results, Sweep }
 
 // Runs a half-float kernel on all 65,536 inputs, and reports its errors in units in the last place.
 type Command =
   | list                                  // list the built-in kernels
   | check(kernel: Kernel, ReportOptions)  // run a kernel, and print its report
-  // print the report for your own kernel's results; FILE may be -
-  | measure(function: Function, file: cli.FileOrDash, MeasureOptions, ReportOptions)
+  // print the report for your own kernel's results; one FILE may be -
+  | measure(function: Function, MeasureOptions, ReportOptions)
   | compare(earlier: cli.File, later: cli.File)  // compare saved reports; exit 1 on a regression
 
 data MeasureOptions {
+  files: Files,
   name: Text?,  // the kernel's name, if it isn't FILE
   raw: Bool,    // FILE is 131,072 bytes, low byte first, and not lines of hex
 }
+  where not raw or files.size == 1, "--raw takes only one FILE",
+    files.count(file => file.path() is none) <= 1, "only one FILE may be -"
+
+type Files = List<cli.FileOrDash> where it.size > 0
 
 data ReportOptions {
   save: cli.File?,    // also save the report as JSON, with every result
@@ -34,7 +39,7 @@ data ReportOptions {
 type LimitLists = List<Text> where it.size <= 1, "was given twice"
 
 Command is cli.Cli
-MeasureOptions is cli.Cli { name as "--name NAME" }
+MeasureOptions is cli.Cli { files as "FILE", name as "--name NAME" }
 ReportOptions is cli.Cli { save as "--save FILE", limit as "--limit LIST" }
 
 const exit_regression: u8 = 1
@@ -53,7 +58,7 @@ NotAReport is Shown {
 data NotResults { source: Text, reason: BadResults }
 
 NotResults is Shown {
-  fn text(self) -> LogLine { "{@source}: {system.unquoted_line(@reason.message())}" }
+  fn text(self) -> LogLine { "{@source}: {@reason}" }
 }
 
 fn print_help(lines: [LogLine]) {
@@ -125,6 +130,11 @@ fn source_name(file: cli.FileOrDash) -> Text {
   if file.path() is none { "stdin" } else { file.text() }
 }
 
+fn kernel_name(files: Files) -> Text {
+  first = source_name(files[0])
+  if files.size == 1 { first } else { "{first} and {(files.size - 1).with_commas()} more" }
+}
+
 fn read_results(file: cli.FileOrDash, is_raw: Bool) -> Results {
   claim if succeeds {
     any read_input(path) returned contents {
@@ -142,6 +152,17 @@ fn read_results(file: cli.FileOrDash, is_raw: Bool) -> Results {
   }
 
   result_file.parse(contents, is_raw) catch reason { fail NotResults { source, reason } }
+}
+
+// Holds one file in memory at a time, and stops at the first that's bad or can't be read.
+fn read_shards(files: [cli.FileOrDash]) -> Results {
+  var shards = Shards()
+  for file in files {
+    contents = read_input(file.path())
+    shards.add(contents) catch reason { fail NotResults { source: source_name(file), reason } }
+  }
+
+  shards.results()
 }
 
 fn load(path: Path) -> Sweep {
@@ -179,13 +200,23 @@ fn run(command: Command) -> u8 {
       :check(kernel, options) => parse_limits(options.limit) returns limits
         and is_verdict(Sweep.of(kernel), limits, io.printed(), result)
         and report_on(Sweep.of(kernel), options.save?.path(), limits) returned _
-      :measure(function, file, input, options) => any read_results(from, is_raw) returned results {
-        spec sweep = Sweep { kernel: input.name else source_name(file), function, results }
-        identical(from, file)
-          and is_raw == input.raw
-          and parse_limits(options.limit) returns limits
-          and is_verdict(sweep, limits, io.printed(), result)
-          and report_on(sweep, options.save?.path(), limits) returned _
+      :measure(function, input, options) => if input.files is [file] {
+        any read_results(from, is_raw) returned results {
+          spec sweep = Sweep { kernel: input.name else source_name(file), function, results }
+          identical(from, file)
+            and is_raw == input.raw
+            and parse_limits(options.limit) returns limits
+            and is_verdict(sweep, limits, io.printed(), result)
+            and report_on(sweep, options.save?.path(), limits) returned _
+        }
+      } else {
+        any read_shards(from) returned results {
+          spec sweep = Sweep { kernel: input.name else kernel_name(input.files), function, results }
+          identical(from, input.files)
+            and parse_limits(options.limit) returns limits
+            and is_verdict(sweep, limits, io.printed(), result)
+            and report_on(sweep, options.save?.path(), limits) returned _
+        }
       }
       :compare(first, second) => any load(first_path) returned earlier {
         any load(second_path) returned later {
@@ -211,6 +242,8 @@ fn run(command: Command) -> u8 {
       or io.read failed _
       or io.read_stdin failed _
       or result_file.parse failed _
+      or Shards.add failed _
+      or Shards.results failed _
       or Sweep.decode failed _
       or Comparison.of failed _
       or io.save failed _
@@ -220,7 +253,9 @@ fn run(command: Command) -> u8 {
   claim if Limits.parse failed _
       or io.read failed _
       or io.read_stdin failed _
-      or result_file.parse failed _ {
+      or result_file.parse failed _
+      or Shards.add failed _
+      or Shards.results failed _ {
     io.save never called and io.write_stdout never called
   }
 
@@ -235,14 +270,16 @@ fn run(command: Command) -> u8 {
       limits = parse_limits(options.limit)
       report_on(Sweep.of(kernel), options.save?.path(), limits)
     }
-    :measure(function, file, input, options) => {
+    :measure(function, input, options) => {
       limits = parse_limits(options.limit)
-      kernel = input.name else source_name(file)
-      report_on(
-        Sweep { kernel, function, results: read_results(file, input.raw) },
-        options.save?.path(),
-        limits,
-      )
+      kernel = input.name else kernel_name(input.files)
+      results = if input.files is [file] {
+        read_results(file, input.raw)
+      } else {
+        read_shards(input.files)
+      }
+
+      report_on(Sweep { kernel, function, results }, options.save?.path(), limits)
     }
     :compare(first, second) => {
       (earlier, later) = (load(first.path()), load(second.path()))

@@ -478,3 +478,177 @@ test "a raw file of the wrong size is refused with both sizes" with scenarios {
     expect read_file("a.json") is none
   })
 }
+
+// A line for each input of an exp that's 1 ulp off for two of them, and keeps a NaN's payload.
+fn exp_lines() -> List<Text> {
+  List.filled_by(65_536, bits => {
+    input = F16.from_bits(u16(bits))
+    expected = Int(Function.exp.correctly_rounded(input).bits())
+    returned = match bits {
+      0x1f79 | 0x25cf => expected + 1
+      else => if input.to_f32().is_nan() { bits | 0x200 } else { expected }
+    }
+
+    "{bits.hex(1)} {returned.hex(1)}\n"
+  })
+}
+
+// Writes that run as four shards that overlap, beside one that had nothing to do.
+fn write_shards() {
+  lines = exp_lines()
+  write_file("part1.txt", "# shard 1\n" + lines[..0x4001].join("").trim_end())
+  write_file("part2.txt", lines[0x4000..0x8001].reversed().join(""))
+  write_file("part3.txt", lines[0x7ff0..0xfffe].join(""))
+  write_file("part4.txt", "0xFFFD 0xFFFD\r\n0xFFFE 0xFFFE\r\n0xFFFF 0xFFFF\r\n")
+  write_file("idle.txt", "// no inputs were left\n")
+}
+
+const all_parts = "part1.txt part2.txt part3.txt part4.txt"
+
+const shards_report = """
+  : exp on all 65,536 inputs
+
+  Worst error: 1 ulp, in normal
+    input      0x1f79 (0.007297516)
+    returned   0x3c08 (1.0078125)
+    expected   0x3c07 (1.0068359)
+    reference  1.007324207626408
+
+  normal: 35,431 inputs, worst 1 ulp
+    input 0x1f79 (0.007297516), returned 0x3c08 (1.0078125), expected 0x3c07 (1.0068359)
+                0 ulp  35,429  ########################################
+                1 ulp       2  #
+
+  zeros: 12,204 inputs, all correct
+                0 ulp  12,204  ########################################
+
+  subnormals: 2,937 inputs, all correct
+                0 ulp   2,937  ########################################
+
+  infinities: 2 inputs, all correct
+                0 ulp       2  ########################################
+
+  nans: 2,046 inputs, all correct
+                0 ulp   2,046  ########################################
+
+  overflow: 12,916 inputs, all correct
+                0 ulp  12,916  ########################################
+
+  """
+
+test "several files get one report, and save what the whole run would" with scenarios {
+  verdict = """
+
+    Limits
+      normal: at most 1 ulp, 0 over
+      zeros: at most 0 ulp, 0 over
+      subnormals: at most 0 ulp, 0 over
+      infinities: at most 0 ulp, 0 over
+      nans: at most 0 ulp, 0 over
+      overflow: at most 0 ulp, 0 over
+    Within the limits.
+
+    """
+  with_tool(() => {
+    write_shards()
+    expect run_command("measure exp {all_parts} --limit normal=1 --save run.json")
+      == CommandResult { stdout: "part1.txt and 3 more" + shards_report + verdict }
+
+    whole = exp_lines().join("")
+    _ = run_command("measure exp - --name 'part1.txt and 3 more' --save whole.json", input: whole)
+    expect read_file("run.json") is some(saved) and read_file("whole.json") == saved
+  })
+}
+
+test "one file may be standard input, and an overlap is over its limit only once" with scenarios {
+  verdict = """
+
+    Limits
+      normal: at most 0 ulp, 2 over
+      zeros: at most 0 ulp, 0 over
+      subnormals: at most 0 ulp, 0 over
+      infinities: at most 0 ulp, 0 over
+      nans: at most 0 ulp, 0 over
+      overflow: at most 0 ulp, 0 over
+    Over the limits: 2 inputs.
+
+    """
+  with_tool(() => {
+    write_shards()
+    expect run_command(
+      "measure exp - part3.txt idle.txt part1.txt part2.txt --limit 0",
+      input: "ffff ffff\nfffe fffe\n1f79 3c08\n",
+    ) == CommandResult { exit_code: 1, stdout: "stdin and 4 more" + shards_report + verdict }
+  })
+}
+
+test "a file may be given twice, and --name is the whole name" with scenarios {
+  with_tool(() => {
+    write_shards()
+    expect run_command(
+      "measure exp part2.txt part1.txt part2.txt part4.txt part3.txt --name rtl_exp"
+    ) == CommandResult { stdout: "rtl_exp" + shards_report }
+  })
+}
+
+test "files that don't make one run exit with 2, with no report printed or saved" with scenarios {
+  (arguments, message) = each(
+    ("part1.txt part3.txt part4.txt", "16,367 inputs are in no file, and the lowest is 0x4001"),
+    ("{all_parts} part5.txt", `"part5.txt": no such file or folder`),
+    (
+      "{all_parts} - --limit any",
+      `"stdin": line 1: input 0x1f79 has 0x3c07, but 0x3c08 in an earlier file`,
+    ),
+    (
+      "- {all_parts} --limit any",
+      `"part1.txt": line 8059: input 0x1f79 has 0x3c08, but 0x3c07 in an earlier file`,
+    ),
+  )
+  with_tool(() => {
+    write_shards()
+    write_file("a.json", "earlier")
+    expect run_command("measure exp {arguments} --save a.json", input: "1f79 3c07\n")
+      == refusal(message)
+    expect read_file("a.json") == "earlier"
+  })
+}
+
+test "the first file that's bad or can't be read is the one that's named" with scenarios {
+  not_a_pair = "with several files, expected INPUT RESULT, each of one to four hex digits"
+  (arguments, message) = each(
+    ("a.txt b.txt", `"b.txt": line 4: input 0x0001 already has a result`),
+    ("a.txt column.txt", `"column.txt": line 1: ` + not_a_pair),
+    ("column.txt b.txt gone.txt", `"column.txt": line 1: ` + not_a_pair),
+    ("a.txt gone.txt b.txt", `"gone.txt": no such file or folder`),
+  )
+  with_tool(() => {
+    write_file("a.txt", "0 3c00\n1 3c00\n")
+    write_file("b.txt", "# shard 2\n1 3c00\n2 3c00\n1 3c00\n")
+    write_file("column.txt", "3c00\n3c00\n")
+    expect run_command("measure exp {arguments}") == refusal(message)
+  })
+}
+
+test "no file, a second - and --raw with several are refused before any is read" with scenarios {
+  (arguments, message) = each(
+    ("", "too few arguments for FUNCTION FILE...: expected at least 2"),
+    ("{all_parts} - -", "only one FILE may be -"),
+    ("- gone.txt -", "only one FILE may be -"),
+    ("gone.txt - --raw", "--raw takes only one FILE"),
+  )
+  with_tool(() => {
+    write_shards()
+    expect run_command("measure exp {arguments}") == refusal("{message} (see --help)")
+  })
+}
+
+test "--save may replace a file that's being measured" with scenarios {
+  others = each("", "idle.txt")
+  with_tool(() => {
+    write_file("r.txt", exp_lines().join(""))
+    write_file("idle.txt", "")
+    expect run_command("measure exp r.txt {others} --name k --save r.txt")
+      == CommandResult { stdout: "k" + shards_report }
+    expect Sweep.decode(read_file("r.txt") else "").results[0x1f79] == 0x3c08
+  })
+}

@@ -1,4 +1,5 @@
 // Reads the results that someone else's kernel wrote out.
+import system
 import ./result_line { is_well_formed, numbers_on, values_on }
 import ./sweep { Results, pattern_count }
 
@@ -46,6 +47,10 @@ pub fn BadResults.message(self) -> Text {
     :wrong_size(bytes) => "expected 131,072 bytes, but it has {bytes.with_commas()}"
     :larger_than(bytes) => "expected 131,072 bytes, but it has more than {bytes.with_commas()}"
   }
+}
+
+pub BadResults is Shown {
+  fn text(self) -> LogLine { system.unquoted_line(@message()) }
 }
 
 spec fn has_result(line: [u8]) -> Bool { values_on(line).size > 0 }
