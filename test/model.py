@@ -308,19 +308,24 @@ def damaged_text(rng, lines):
     return b"".join(lines)
 
 
-def check_text(text):
-    write("results.txt", text)
+def check_measure(files, kernel, answer):
+    """Measures the files, which are texts by name. The answer is the results or a refusal."""
+    for name, text in files.items():
+        write(name, text)
     write("results.json", b"null")
-    done = attempt("measure", "exp", "results.txt", "--save", "results.json")
+    done = attempt("measure", "exp", *files, "--save", "results.json")
     with open("results.json") as file:
         saved = json.load(file)
-    answer = read_results(text)
     if isinstance(answer, str):
         assert (done.returncode, done.stdout, saved) == (2, "", None), (answer, done)
         assert re.search(answer, done.stderr), (answer, done)
     else:
         assert (done.returncode, done.stderr) == (0, ""), done
-        assert saved == {"kernel": "results.txt", "function": "exp", "results": answer}
+        assert saved == {"kernel": kernel, "function": "exp", "results": answer}
+
+
+def check_text(text):
+    check_measure({"results.txt": text}, "results.txt", read_results(text))
 
 
 def check_text_files():
@@ -331,6 +336,54 @@ def check_text_files():
         check_text(b"".join(lines))
         for _ in range(60):
             check_text(damaged_text(rng, lines))
+
+
+def read_shards(files):
+    """The results in several files, or else a pattern for the message that refuses them."""
+    results = {}
+    for name, text in files.items():
+        own = {}
+        for number, line in enumerate(re.split(rb"\r?\n", text), 1):
+            match = LINE.fullmatch(line)
+            if match and match[1] is None:
+                continue
+            if not match or match[2] is None:
+                return f'"{name}": line {number}: '
+            bits, returned = int(match[1], 16), int(match[2], 16)
+            if bits in own or results.get(bits, returned) != returned:
+                return f'"{name}": line {number}: '
+            own[bits] = returned
+        results.update(own)
+    missing = [bits for bits in PATTERNS if bits not in results]
+    if missing:
+        return f": {count_text(len(missing))} (is|are) in no file, .* 0x{missing[0]:04x}$"
+    return [results[bits] for bits in PATTERNS]
+
+
+def check_shards():
+    """Splits a run into shards that overlap, meet or leave a gap, and may damage one of them."""
+    rng = random.Random(2)
+    lines = list(untidy_lines(rng, True))
+    outcomes = set()
+    for _ in range(40):
+        cuts = [0, *sorted(rng.choices(PATTERNS, k=rng.randint(1, 5))), 65536]
+        shards = [
+            lines[max(start - rng.choice([0, 0, 1, 1, 1, 50, 50, 9000, -1]), 0) : end]
+            for start, end in zip(cuts, cuts[1:])
+        ]
+        rng.shuffle(shards)
+        texts = [b"".join(shard) for shard in shards]
+        at = rng.randrange(len(shards))
+        if shards[at] and rng.random() < 0.5:
+            texts[at] = damaged_text(rng, shards[at])
+        stray = b"%x %x" % (rng.randrange(65536), rng.randrange(65536))
+        texts.insert(at, rng.choice([b"", b"", b"# idle", rng.choice(lines), stray]))
+
+        files = {f"part{index}.txt": text for index, text in enumerate(texts)}
+        answer = read_shards(files)
+        check_measure(files, f"part0.txt and {len(files) - 1} more", answer)
+        outcomes.add("good" if isinstance(answer, list) else "line" if "line" in answer else "gap")
+    assert outcomes == {"good", "line", "gap"}, outcomes
 
 
 def main():
@@ -345,6 +398,7 @@ def main():
         for sweep in sweeps:
             check_limits(function, expected, sweep)
     check_text_files()
+    check_shards()
 
 
 main()

@@ -98,3 +98,23 @@ done
 { printf '\357\273\277\r\n\0'; head -c 131066 /dev/zero; } > raw.bin
 expect_exit 1 "$PROGRAM" measure exp - --raw --limit 1 --save raw.json < raw.bin
 expect_text raw.json '"results":[48111,3519,10,0,'
+
+# With several files, the bound is for each.
+awk 'BEGIN { for (input = 0; input < 65536; input++) printf "%x 3c00\n", input }' > pairs.txt
+padding=$((16 * 1024 * 1024 - $(wc -c < pairs.txt)))
+{ cat pairs.txt; head -c $padding /dev/zero | tr '\0' '\n'; } > padded.txt
+cp padded.txt full.txt
+expect_exit 0 piped "$PROGRAM" measure exp full.txt - padded.txt --name ones
+cmp out ones.report
+
+echo >> padded.txt
+expect_exit 2 "$PROGRAM" measure exp full.txt padded.txt
+expect_text err "\"padded.txt\": it's too large"
+expect_exit 2 piped "$PROGRAM" measure exp full.txt -
+expect_text err "\"standard input\": it's too large"
+
+# A run in thousands of parts gets the report of the whole, and they aren't all open at once.
+with_few_files() { (ulimit -n 64 && "$@"); }
+split -a 3 -l 16 pairs.txt part.
+expect_exit 0 with_few_files "$PROGRAM" measure exp part.*
+sed '1s/^part.aaa and 4,095 more:/ones:/' out | cmp - ones.report
