@@ -9,7 +9,7 @@ import ./limits { Limits }
 import ./reference { Function }
 import ./render
 import ./result_file { BadResults }
-import ./shards { Shards }
+import ./shards { Shards, has_input, is_part_of }
 import ./sweep { Results, Sweep }
 
 // Runs a half-float kernel on all 65,536 inputs, and reports its errors in units in the last place.
@@ -154,15 +154,94 @@ fn read_results(file: cli.FileOrDash, is_raw: Bool) -> Results {
   result_file.parse(contents, is_raw) catch reason { fail NotResults { source, reason } }
 }
 
+spec fn is_in_some_file(input: Int) -> Bool {
+  any read_input(_) returned contents { has_input(contents.line_list(), input) }
+}
+
+spec fn are_parts_of(run: [u16]) -> Bool {
+  every read_input(_) returned contents { is_part_of(contents.line_list(), run) }
+}
+
 // Holds one file in memory at a time, and stops at the first that's bad or can't be read.
 fn read_shards(files: [cli.FileOrDash]) -> Results {
+  // Each file is read once, in the order given.
+  claim before read_input(path) {
+    files.get(read_input.calls.size) is some(file) and path == file.path()
+  }
+
+  claim if succeeds or fails BadResults.in_no_file(_, _) { read_input.calls.size == files.size }
+  claim before read_input(_) { not read_input failed _ and not Shards.add failed _ }
+
+  // No result is dropped, so two that disagree are refused, and none is guessed.
+  claim if succeeds { are_parts_of(result) }
+
+  claim if succeeds {
+    every input in 0..65_536 { is_in_some_file(input) }
+  }
+
+  // Parts that cover a run give that run, however they overlap and in whatever order they come.
+  claim every run: Results {
+    if are_parts_of(run) and every input in 0..65_536 { is_in_some_file(input) } {
+      fails io.Error or (succeeds and result == run)
+    }
+  }
+
+  claim if fails BadResults.in_no_file(count, lowest) {
+    count == range_list(0, 65_536).count(input => not is_in_some_file(input))
+      and not is_in_some_file(lowest)
+      and every input in 0..Int(lowest) { is_in_some_file(input) }
+  }
+
+  // The claims on `run` need these, since its proof doesn't follow the loop.
+  claim every io.read(_, _) returned contents { contents.size <= 16 * 1024 * 1024 }
+  claim every io.read_stdin(_) returned contents { contents.size <= 16 * 1024 * 1024 }
+  claim (fails io.Error) == (io.read failed _ or io.read_stdin failed _)
+  claim fails
+    == (io.read failed _
+      or io.read_stdin failed _
+      or Shards.add failed _
+      or Shards.results failed _)
+
   var shards = Shards()
-  for file in files {
+  for at, file in files {
+    invariant read_input.calls.size == at
+    invariant every input in 0..65_536 {
+      (shards.given[input] is not none) == is_in_some_file(input)
+    }
+
+    invariant every run: Results { shards.fit(run) == are_parts_of(run) }
+
     contents = read_input(file.path())
     shards.add(contents) catch reason { fail NotResults { source: source_name(file), reason } }
   }
 
   shards.results()
+}
+
+fn read_sweep(function: Function, input: MeasureOptions) -> Sweep {
+  claim if succeeds {
+    result.function == function
+      and if input.files is [file] {
+        result.kernel == (input.name else source_name(file))
+          and any read_results(from, is_raw) returned results {
+            identical(from, file) and is_raw == input.raw and results == result.results
+          }
+      } else {
+        result.kernel == (input.name else kernel_name(input.files))
+          and any read_shards(from) returned results {
+            identical(from, input.files) and results == result.results
+          }
+      }
+  }
+
+  kernel = input.name else kernel_name(input.files)
+  results = if input.files is [file] {
+    read_results(file, input.raw)
+  } else {
+    read_shards(input.files)
+  }
+
+  Sweep { kernel, function, results }
 }
 
 fn load(path: Path) -> Sweep {
@@ -200,23 +279,12 @@ fn run(command: Command) -> u8 {
       :check(kernel, options) => parse_limits(options.limit) returns limits
         and is_verdict(Sweep.of(kernel), limits, io.printed(), result)
         and report_on(Sweep.of(kernel), options.save?.path(), limits) returned _
-      :measure(function, input, options) => if input.files is [file] {
-        any read_results(from, is_raw) returned results {
-          spec sweep = Sweep { kernel: input.name else source_name(file), function, results }
-          identical(from, file)
-            and is_raw == input.raw
-            and parse_limits(options.limit) returns limits
-            and is_verdict(sweep, limits, io.printed(), result)
-            and report_on(sweep, options.save?.path(), limits) returned _
-        }
-      } else {
-        any read_shards(from) returned results {
-          spec sweep = Sweep { kernel: input.name else kernel_name(input.files), function, results }
-          identical(from, input.files)
-            and parse_limits(options.limit) returns limits
-            and is_verdict(sweep, limits, io.printed(), result)
-            and report_on(sweep, options.save?.path(), limits) returned _
-        }
+      :measure(function, input, options) => any read_sweep(asked, from) returned sweep {
+        asked == function
+          and identical(from, input)
+          and parse_limits(options.limit) returns limits
+          and is_verdict(sweep, limits, io.printed(), result)
+          and report_on(sweep, options.save?.path(), limits) returned _
       }
       :compare(first, second) => any load(first_path) returned earlier {
         any load(second_path) returned later {
@@ -272,14 +340,7 @@ fn run(command: Command) -> u8 {
     }
     :measure(function, input, options) => {
       limits = parse_limits(options.limit)
-      kernel = input.name else kernel_name(input.files)
-      results = if input.files is [file] {
-        read_results(file, input.raw)
-      } else {
-        read_shards(input.files)
-      }
-
-      report_on(Sweep { kernel, function, results }, options.save?.path(), limits)
+      report_on(read_sweep(function, input), options.save?.path(), limits)
     }
     :compare(first, second) => {
       (earlier, later) = (load(first.path()), load(second.path()))

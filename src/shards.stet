@@ -1,12 +1,59 @@
 // Joins the results of a run that was split over several text files.
-import ./result_file { BadResults, LineProblem, cut_line }
-import ./result_line { numbers_on }
+import ./result_file { BadResults, LineProblem, cut_line, parse_text }
+import ./result_line { is_well_formed, numbers_on, values_on }
 import ./sweep { Results, pattern_count }
+
+spec fn names(lines: [List<u8>], at: Int, input: Int) -> Bool {
+  0 <= at < lines.size and values_on(lines[at]) is [named, _] and named == input
+}
+
+spec fn is_named_before(lines: [List<u8>], end: Int, input: Int) -> Bool {
+  any at in 0..end { names(lines, at, input) }
+}
+
+// A line is a pair or has no number, and it doesn't repeat an input of its own file.
+spec fn is_good(lines: [List<u8>], at: Int) -> Bool {
+  0 <= at < lines.size
+    and is_well_formed(lines[at])
+    and (values_on(lines[at]).is_empty()
+      or (values_on(lines[at]) is [input, _] and not is_named_before(lines, at, input)))
+}
+
+spec fn is_bad(lines: [List<u8>], at: Int, earlier: [u16?]) -> Bool {
+  if not (0 <= at < lines.size) { return false }
+  not is_good(lines, at)
+    or (values_on(lines[at]) is [input, returned]
+      and earlier.get(input) is some(some(kept))
+      and kept != returned)
+}
+
+pub spec fn has_input(lines: [List<u8>], input: Int) -> Bool {
+  opaque
+  is_named_before(lines, lines.size, input)
+}
+
+// Every line of a file is good, and each of its results is the one that a run has for that input.
+pub spec fn is_part_of(lines: [List<u8>], run: [u16]) -> Bool {
+  opaque
+  every at in 0..lines.size {
+    is_good(lines, at)
+      and if values_on(lines[at]) is [input, returned] {
+        run.get(input) is some(kept) and kept == returned
+      }
+  }
+}
 
 // The results that the files so far have given, indexed by input.
 pub type Shards { pub readonly given: List<u16?> } where given.size == pattern_count
 
 pub fn Shards.new() -> Shards { Shards { given: List.filled(pattern_count, none) } }
+
+// A run has each result that's been given so far.
+pub spec fn Shards.fit(self, run: [u16]) -> Bool {
+  run.size == 65_536 and every input in 0..65_536 {
+    if @given[input] is some(kept) { run[input] == kept }
+  }
+}
 
 fn Shards.add_line(edit self, line: [u8], edit in_this_file: Set<u16>) {
   numbers = numbers_on(line) else fail LineProblem.not_a_pair
@@ -24,8 +71,47 @@ fn Shards.add_line(edit self, line: [u8], edit in_this_file: Set<u16>) {
 }
 
 pub fn Shards.add(edit self, text: [u8]) {
+  claim never panics
+  spec lines = text.line_list()
+  spec earlier = (old @given)
+  claim succeeds == every at in 0..lines.size { not is_bad(lines, at, earlier) }
+  claim succeeds or fails BadResults.bad_line(_, _)
+  claim if fails BadResults.bad_line(number, _) {
+    is_bad(lines, number - 1, earlier)
+      and every at in 0..number - 1 { not is_bad(lines, at, earlier) }
+  }
+
+  // No result is guessed, and none is dropped or replaced, from this file or an earlier one.
+  claim if succeeds {
+    every input in 0..65_536 {
+      (@given[input] is not none) == (earlier[input] is not none or has_input(lines, input))
+    }
+  }
+
+  claim every run: List<u16> {
+    (succeeds and @fit(run)) == ((old self).fit(run) and is_part_of(lines, run))
+  }
+
   var in_this_file = Set<u16>(), rest = text, number = 0
   while not rest.is_empty() {
+    invariant 0 <= number <= lines.size and rest.line_list() == lines[number..]
+    invariant every at in 0..number { not is_bad(lines, at, earlier) }
+    invariant every at in 0..number {
+      if values_on(lines[at]) is [input, returned] {
+        0 <= input < 65_536 and @given[input] is some(kept) and kept == returned
+      }
+    }
+
+    invariant every input in 0..65_536 {
+      in_this_file.has(u16(input)) == is_named_before(lines, number, input)
+    }
+
+    invariant every input in 0..65_536 {
+      if earlier[input] is not none or not is_named_before(lines, number, input) {
+        @given[input] == earlier[input]
+      }
+    }
+
     (line, after) = cut_line(rest)
     number += 1
     @add_line(line, edit in_this_file) catch problem { fail BadResults.bad_line(number, problem) }
@@ -34,9 +120,70 @@ pub fn Shards.add(edit self, text: [u8]) {
 }
 
 pub fn Shards.results(self) -> Results {
+  claim never panics
+  claim succeeds == every input in 0..65_536 { @given[input] is not none }
+  claim if succeeds { @fit(result) }
+  claim succeeds or fails BadResults.in_no_file(_, _)
+  claim if fails BadResults.in_no_file(count, lowest) {
+    count == range_list(0, 65_536).count(input => @given[input] is none)
+      and @given[lowest] is none
+      and every input in 0..Int(lowest) { @given[input] is not none }
+  }
+
   if @given.find_where(each => each is none) is some(lowest) {
     fail BadResults.in_no_file(@given.count(each => each is none), u16(lowest))
   }
 
   @given.map(each => each else panic("none is missing"))
+}
+
+proof fn halves_are_parts(first: [List<u8>], second: [List<u8>], run: [u16]) {
+  require is_part_of(first + second, run)
+  claim is_part_of(first, run) and is_part_of(second, run)
+  claim every input in 0..65_536 {
+    if has_input(first + second, input) { has_input(first, input) or has_input(second, input) }
+  }
+
+  spec whole = first + second
+  prove every at in 0..first.size { is_good(whole, at) and first[at] == whole[at] }
+  prove every at in 0..second.size {
+    is_good(whole, first.size + at) and second[at] == whole[first.size + at]
+  }
+}
+
+proof fn pieces_are_parts(pieces: [List<u8>], run: [u16]) {
+  spec lines = pieces.flat_map(piece => piece.line_list())
+
+  require is_part_of(lines, run)
+
+  claim every piece in pieces { is_part_of(piece.line_list(), run) }
+  claim every input in 0..65_536 {
+    if has_input(lines, input) {
+      any piece in pieces { has_input(piece.line_list(), input) }
+    }
+  }
+
+  if pieces.last() is some(last) {
+    others = pieces[..pieces.size - 1]
+    halves_are_parts(others.flat_map(piece => piece.line_list()), last.line_list(), run)
+    pieces_are_parts(others, run)
+  }
+}
+
+// However a good file of pairs is split between its lines, each piece is a part of its results, and
+// the pieces have every input. `read_shards` claims that such files give just those results.
+pub proof fn splitting_keeps_the_results(whole: [u8], pieces: [List<u8>], run: Results) {
+  require whole.line_list() == pieces.flat_map(piece => piece.line_list())
+  require every line in whole.line_list() { values_on(line).size != 1 }
+  require parse_text(whole) returns results and results == run
+
+  claim every piece in pieces { is_part_of(piece.line_list(), run) }
+  claim every input in 0..65_536 {
+    any piece in pieces { has_input(piece.line_list(), input) }
+  }
+
+  prove is_part_of(whole.line_list(), run)
+  prove every input in 0..65_536 { has_input(whole.line_list(), input) }
+
+  pieces_are_parts(pieces, run)
 }
