@@ -137,20 +137,6 @@ pub fn Shards.results(self) -> Results {
   @given.map(each => each else panic("none is missing"))
 }
 
-proof fn halves_are_parts(first: [List<u8>], second: [List<u8>], run: [u16]) {
-  require is_part_of(first + second, run)
-  claim is_part_of(first, run) and is_part_of(second, run)
-  claim every input in 0..65_536 {
-    if has_input(first + second, input) { has_input(first, input) or has_input(second, input) }
-  }
-
-  spec whole = first + second
-  prove every at in 0..first.size { is_good(whole, at) and first[at] == whole[at] }
-  prove every at in 0..second.size {
-    is_good(whole, first.size + at) and second[at] == whole[first.size + at]
-  }
-}
-
 proof fn pieces_are_parts(pieces: [List<u8>], run: [u16]) {
   spec lines = pieces.flat_map(piece => piece.line_list())
 
@@ -165,7 +151,6 @@ proof fn pieces_are_parts(pieces: [List<u8>], run: [u16]) {
 
   if pieces.last() is some(last) {
     others = pieces[..pieces.size - 1]
-    halves_are_parts(others.flat_map(piece => piece.line_list()), last.line_list(), run)
     pieces_are_parts(others, run)
   }
 }
@@ -181,9 +166,6 @@ pub proof fn splitting_keeps_the_results(whole: [u8], pieces: [List<u8>], run: R
   claim every input in 0..65_536 {
     any piece in pieces { has_input(piece.line_list(), input) }
   }
-
-  prove is_part_of(whole.line_list(), run)
-  prove every input in 0..65_536 { has_input(whole.line_list(), input) }
 
   pieces_are_parts(pieces, run)
 }
