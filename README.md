@@ -89,6 +89,25 @@ It exits with 0. If any input is over, the last line is like `Over the limits: 2
 - A NaN mismatch exceeds every number, and only `any` allows it.
 - Returning 65,504 in place of infinity is only 1 ulp, even for exp(1000), so `--limit 1` lets it through. `overflow=0` catches it, as in `--limit 1,overflow=0`. For exp(Infinity) and rsqrt(0), which go by their inputs, that takes `infinities=0` and `zeros=0`.
 
+## Measuring a run that was split
+If a slow simulator's run is split into shards, give `measure` all of their logs:
+
+    out/ulpcheck measure exp part1.txt part2.txt part3.txt part4.txt --limit normal=1 --save run.json
+
+That prints one report, which is named after the first file unless there's a `--name`:
+
+    part1.txt and 3 more: exp on all 65,536 inputs
+
+- Every line with a number has to be `INPUT RESULT`. A file may have any of the inputs, or none, and up to 16 MiB. One file may be `-`, and `--raw` takes only a single file.
+- Files may overlap, and an input that's in several is counted once. They have to give it the same bits, even for a NaN, since keeping either of two results could hide an error. Within one file, a repeated input is still a bad line, so give a restarted shard a new log.
+- Files are read in the order given. The first bad line or unreadable file exits with 2, and so does an input that's in no file. No report is printed or saved, and the message is like one of these:
+
+      ulpcheck: "part2.txt": line 4: input 0x4000 already has a result
+      ulpcheck: "part2.txt": line 1: input 0x4000 has 0x4764, but 0x0047 in an earlier file
+      ulpcheck: 16,367 inputs are in no file, and the lowest is 0x4001
+
+  In the second, an earlier shard died in the middle of its last line. Delete that line, and measure again.
+
 ## What's proved
 These hold for any results that a kernel returns or a file holds. "The right answer" is the double-precision reference, rounded to a half float.
 
@@ -102,10 +121,15 @@ These hold for any results that a kernel returns or a file holds. "The right ans
 - Unless it meets trouble, `check` or `measure` prints that worst error and each section's count and worst error, each with its input if the error is above 0. Without `--limit`, it exits with 0. With `--save`, it has saved the same results to the file that was named, in a form that `compare` reads back unchanged. That it fits in 16 MiB is only tested.
 
 **A file of results**
-- A text file is accepted exactly when every line is well formed, all that have numbers have equally many, and each of the 65,536 inputs is given exactly one result. Those are the results that are measured, each for its own input.
+- A single text file is accepted exactly when every line is well formed, all that have numbers have equally many, and each of the 65,536 inputs is given exactly one result. Those are the results that are measured, each for its own input.
 - Otherwise the line that's refused is the first bad one. If there's none, the number of missing inputs and the lowest are right. Putting those in the message is only tested.
 - A raw file is accepted exactly when it has 131,072 bytes, and each result is its two bytes, low byte first. That `--raw` chooses between the two forms is only tested.
-- The report, the verdict and the saved file depend on just the results, the function, the name and the limits, whether the results came from a built-in kernel, a file or standard input.
+- The report, the verdict and the saved file depend on just the results, the function, the name and the limits, whether the results came from a built-in kernel, a file, several files or standard input.
+
+**Several files**
+- Files that can be read are accepted exactly when every line is well formed and has two numbers or none, no file repeats an input, no two give an input different results, and each of the 65,536 inputs is in some file. Those are the results that are measured, in whatever order the files come.
+- However a good file of pairs is split between its lines, the parts give the results of the whole.
+- Files are read in the order given, and none is read after one that's bad or can't be read. The line that's refused is the first bad one in its file. If there's none, the number of inputs in no file and the lowest are right. Putting those and the file's name in the message is only tested.
 
 **Limits**
 - Each section is held to its own item, or else the bare one, or else 0, in whatever order they come. A repeated section or two bare items are refused. Reading the items from the text of the list is only tested.
@@ -130,6 +154,6 @@ These hold for any results that a kernel returns or a file holds. "The right ans
 - That a kernel is handed each NaN with its own bits, which is tried on `exp-half`. What each kernel computes is only spot-checked.
 - The rest of the text: the histograms, the returned, expected and reference values, setting a comparison's rows out as a table, the kernels' names, and `list`. So is how a half float is spelled, which is read back for every pattern.
 - That of equal errors, the input with the lowest bits is the one that's printed. The model checks this, with the figures of all nine reports and of 90 comparisons.
-- The whole way from a file to a verdict. The model checks 108 lists of limits on raw files, and 122 untidy or damaged text files.
-- Which command lines, which items of a `--limit` and which damaged reports are refused, the help, and the messages for trouble.
+- The whole way from a file to a verdict. The model checks 108 lists of limits on raw files, 122 untidy or damaged text files, and 40 runs that are split with overlaps, gaps or damage.
+- Which command lines, such as one with a second `-`, which items of a `--limit` and which damaged reports are refused, the help, and the messages for trouble.
 - That `--save` leaves the old report or the new one, and never a part, after a crash, a failing disk or a second run at the same time.
