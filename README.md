@@ -109,7 +109,9 @@ That prints one report, which is named after the first file unless there's a `--
   In the second, an earlier shard died in the middle of its last line. Delete that line, and measure again.
 
 ## What's proved
-These hold for any results that a kernel returns or a file holds. "The right answer" is the double-precision reference, rounded to a half float.
+These hold for any results that a kernel returns or a file holds. "The right answer" is the double-precision reference, rounded to a half float. A command prints, saves and exits as they say, unless it stops with 2 for one of the reasons under "Trouble".
+
+Reading the command line, including `--raw` and the text of a `--limit`, is only tested. So are the messages for trouble, with the file names and numbers in them.
 
 **An error**
 - It's 0 ulp exactly when the result has the bits of the right answer, or both are NaNs, whatever their payloads. It's a NaN mismatch exactly when just one is a NaN.
@@ -118,34 +120,37 @@ These hold for any results that a kernel returns or a file holds. "The right ans
 **A report**
 - Each of the 65,536 patterns is measured once, and is counted in exactly one section, the one that NOTES.md gives. That's `normal` exactly when the input and its right answer are both normal numbers. Each is counted in the histogram bucket that its error falls in. Printing the histograms is only tested.
 - The worst error, overall and in each section, is never below a measured one, and belongs to an input that was measured there.
-- Unless it meets trouble, `check` or `measure` prints that worst error and each section's count and worst error, each with its input if the error is above 0. Without `--limit`, it exits with 0. With `--save`, it has saved the same results to the file that was named, in a form that `compare` reads back unchanged. That it fits in 16 MiB is only tested.
+- `check` and `measure` print the overall worst error, and each section's count and worst error. A worst error above 0 comes with its input. Without `--limit`, they exit with 0.
+- `--save` saves the same results to the file that was named, in a form that `compare` reads back unchanged.
 
 **A file of results**
-- A single text file is accepted exactly when every line is well formed, all that have numbers have equally many, and each of the 65,536 inputs is given exactly one result. Those are the results that are measured, each for its own input.
-- Otherwise the line that's refused is the first bad one. If there's none, the number of missing inputs and the lowest are right. Putting those in the message is only tested.
-- A raw file is accepted exactly when it has 131,072 bytes, and each result is its two bytes, low byte first. That `--raw` chooses between the two forms is only tested.
+
+Here and under "Several files", a file is one that can be read and has at most 16 MiB. It's taken as it stands. So if its last number was cut short, as `7e` for `7e00`, that wrong result is measured without a warning, unless another file disagrees with it.
+- A single text file is accepted exactly when it gives each of the 65,536 inputs one result, and its lines are all `INPUT RESULT` or all `RESULT`, apart from comments and blank lines. Those are the results that are measured, each for its own input.
+- Otherwise it's refused at its first bad line. If no line is bad, it's refused with the right number of missing inputs, and the lowest of them.
+- A raw file is accepted exactly when it has 131,072 bytes, and each result is its two bytes, low byte first.
 - The report, the verdict and the saved file depend on just the results, the function, the name and the limits, whether the results came from a built-in kernel, a file, several files or standard input.
 
 **Several files**
-- Files that can be read are accepted exactly when every line is well formed and has two numbers or none, no file repeats an input, no two give an input different results, and each of the 65,536 inputs is in some file. Those are the results that are measured, in whatever order the files come.
+- They're accepted exactly when every line is `INPUT RESULT`, a comment or blank, no file repeats an input, no two files give an input different results, and each of the 65,536 inputs is in some file. Those are the results that are measured, in whatever order the files come.
 - However a good file of pairs is split between its lines, the parts give the results of the whole.
-- Files are read in the order given, and none is read after one that's bad or can't be read. The line that's refused is the first bad one in its file. If there's none, the number of inputs in no file and the lowest are right. Putting those and the file's name in the message is only tested.
+- Files are read in the order given, and none is read after one that's bad or can't be read. A bad file is refused at its first bad line. If none is bad but some inputs are in no file, the run is refused with the right number of those, and the lowest of them.
 
 **Limits**
-- Each section is held to its own item, or else the bare one, or else 0, in whatever order they come. A repeated section or two bare items are refused. Reading the items from the text of the list is only tested.
+- Each section is held to its own `SECTION=N`, or else to the bare `N`, or else to 0, in whatever order the items come. A repeated section or two bare items are refused.
 - An input is over exactly when its error is above its section's number, or is a NaN mismatch in a section that has a number.
-- Unless it meets trouble, a command with limits prints the unchanged report, and each section's limit with how many inputs are over it. Then it prints "Over the limits" with their total and exits with 1 if any input is over, and prints "Within the limits" and exits with 0 if none is.
+- A command with limits prints the usual report, and each section's limit with how many inputs are over it. If any input is over, it prints "Over the limits" with their total, and exits with 1. If none is, it prints "Within the limits" and exits with 0.
 
 **A comparison**
-- Unless it meets trouble, `compare` prints "Regression" and exits with 1 if some input's error has grown from the first file to the second, and prints "No regression" and exits with 0 if none has.
+- If some input's error has grown from the first file to the second, `compare` prints "Regression" and exits with 1. If none has, it prints "No regression" and exits with 0.
 - Each section's row has its worst error in each report, and the numbers of inputs whose error fell or grew, by any amount.
-- It lists ten of the inputs that got worse, or all if there are fewer, each once and with the largest error first. None that it leaves out has a larger error, and it says how many those are.
+- It lists ten of the inputs that got worse, or all if there are fewer, each once and with the largest new error first. It says how many it left out, and none of those has a larger error.
 
 **Trouble**
 - A command line that's refused exits with 2, and so does help that can't be printed. Otherwise a command exits with 2 exactly when its limits are refused, a file or standard input can't be read, a file can't be saved, its input is refused as a report or as results, the functions differ, or it can't print.
 - If its limits or its results are refused or can't be read, a command prints no report and saves nothing.
 - `check` and `measure` save before they print, so lost output never costs the file. No command changes a file in any other way.
-- No command takes in more than 16 MiB of a file or of standard input. That `compare` and `measure` accept that much is only tested.
+- No command takes in more than 16 MiB of a file or of standard input. That `compare` and `measure` accept that much, and that a saved report fits in it, is only tested.
 - Parsing a saved report or a file of results, however damaged, can't crash. Nor can working out the text of a report, a verdict or a comparison from the results, short of running out of memory.
 
 ## What's only tested
