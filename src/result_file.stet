@@ -180,6 +180,15 @@ pub fn parse_text(text: [u8]) -> Results {
   given.results.map(each => each else panic("none is missing"))
 }
 
+// A good file that's cut off at any byte is refused, or gives just what all of it gave.
+pub proof fn cutting_changes_no_result(whole: [u8], size: Size, run: Results, cut_run: Results) {
+  require size <= whole.size
+  require parse_text(whole) returns results and results == run
+  require parse_text(whole[..size]) returns results and results == cut_run
+
+  claim cut_run == run
+}
+
 pub fn parse_raw(raw: [u8]) -> Results {
   claim never panics
   claim if raw.size != 131_072 {

@@ -1,4 +1,6 @@
 import random
+import sim
+import ./logs { Pair, headers }
 
 // Each input has a different result, and never itself, so any shift or swap shows.
 fn result_for(input: Int) -> u16 { u16.wrap(input * 40_503 + 1) }
@@ -67,4 +69,16 @@ test "a raw file has the results in order, low byte first" {
 test "a raw file of any other size is refused" {
   size = each(0, 1, 65_536, 131_070, 131_071, 131_073, 131_074, 262_144)
   expect parse_raw(List.filled(size, u8(0))) fails BadResults.wrong_size(n) and n == size
+}
+
+test "a file that's cut off in its last line is refused, or gives the same results" (last: Pair) {
+  set_time_limit(120s)
+  var lines = pair_lines()
+  _ = lines.swap_remove(last.input.value)
+  start = lines.join("\n") + "\n"
+  log = start + last.text() + "\r\n"
+  whole = parse_text(log)
+  size = log.size - Sim.below(last.text().size + 3)
+  cut = parse_text(log[..size] + headers[Sim.below(headers.size)]) catch _ { return }
+  expect cut == whole
 }

@@ -92,6 +92,13 @@ pub fn Shards.add(edit self, text: [u8]) {
     (succeeds and @fit(run)) == ((old self).fit(run) and is_part_of(lines, run))
   }
 
+  // A good log that's cut off at any byte is refused, or gives only results that all of it gave.
+  claim every log: List<u8>, run: List<u16> {
+    if text.is_prefix_of(log) and is_part_of(log.line_list(), run) and (old self).fit(run) {
+      fails or @fit(run)
+    }
+  }
+
   var in_this_file = Set<u16>(), rest = text, number = 0
   while not rest.is_empty() {
     invariant 0 <= number <= lines.size and rest.line_list() == lines[number..]

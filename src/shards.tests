@@ -1,4 +1,5 @@
 import random
+import ./logs { Pair, headers }
 import ./result_file
 
 // Each input has a different result, and never itself, so any shift or swap shows.
@@ -62,3 +63,21 @@ test "an overlap can't make up for an input that's in no file" {
 }
 
 expect BadResults.in_no_file(1, 9).message() == "1 input is in no file, which is 0x0009"
+
+test "a log that's cut off is refused, or gives only its own results" (a: Pair, b: Pair) {
+  if a.input.value == b.input.value { return }
+  for ending in ["\n", "\r\n"] {
+    log = a.text() + ending + b.text() + ending
+    var whole = Shards()
+    whole.add(log)
+    for size in 0..=log.size {
+      for header in headers {
+        var cut = Shards()
+        cut.add(log[..size] + header) catch _ { continue }
+        for input, given in cut.given {
+          if given is not none { expect given == whole.given[input] }
+        }
+      }
+    }
+  }
+}
