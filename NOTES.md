@@ -1,7 +1,7 @@
 # Notes
 
 ## Open questions
-- **What if two files give one input different results?** The ticket only says that an overlap is counted once. Keeping either result would drop the other, against rule 6, and the order of the files could decide the verdict, against rule 7. So the later line is a bad line, even if both results are NaNs. A shard that dies inside its last number, as `7e` for `7e00`, is refused for this too, so that line has to be deleted by hand.
+- **What if two files give one input different results?** The ticket only says that an overlap is counted once. Keeping either result would drop the other, against rule 6, and the order of the files could decide the verdict, against rule 7. So the later line is a bad line, even if both results are NaNs.
 
 ## Rules that must always hold
 1. An error is 0 ulp exactly when the result is the correctly rounded value.
@@ -10,8 +10,9 @@
 4. The worst error reported is never below any measured error, and the input shown really has that error.
 5. A comparison never passes if an input has got worse, and never fails if none has.
 6. A report comes only from a file, or several together, that give each of the 65,536 inputs exactly one result, and measures just those results. None is guessed, dropped or shifted.
-7. The same results get the same report, but for the name, however they arrive. So however a good file of pairs is split between its lines, the parts get the report of the whole.
+7. The same results get the same report, but for the name, however they arrive. So however a good file of pairs is split just after its line breaks, the parts get the report of the whole.
 8. With limits, a command exits with 0 only if no input is over, and with 1 only if one is.
+9. A good log that's cut off at any byte is either refused, or gives only results that the whole log gave.
 
 ## Other rules
 - A zero of the wrong sign is 1 ulp, since it isn't the correctly rounded value.
@@ -32,7 +33,8 @@
 ### Measuring a file
 - A kernel's name is `--name`, or else FILE as typed, or `stdin` for `-`. It's saved as it is, and printed with U+FFFD in place of each control character.
 - A number is one to four hex digits, with an optional `0x`, in either case. Only spaces and tabs separate or surround numbers. `#` or `//` begins a comment, which may hold any bytes.
-- Lines end in LF or CRLF, which the last may lack. So a file that's cut off inside its very last number is measured as it stands. Outside a comment, any other CR makes a bad line, and so does a byte order mark.
+- Lines end in LF or CRLF, which the last may lack. Outside a comment, any other CR makes a bad line, and so does a byte order mark.
+- A number of fewer than four digits, not counting `0x`, has to be followed by a space, a tab or a line break. Otherwise its line is bad, and the message says that it may have been cut off. That goes ahead of any other complaint about the line, unless it has a third number, a stray character or a word that's no number, such as a bare `0x`.
 - Either every line with a number is `RESULT`, in order from input 0x0000, or every one is `INPUT RESULT`, in any order. The first decides which.
 - A repeated input is a bad line, even with the same result, and so is a 65,537th result. The message gives the first bad line, counting every line from 1. Failing that, it says how many inputs are missing, and the lowest.
 - A raw file is exactly 131,072 bytes, low byte first. The message for another size gives both, or says that the file is over 16 MiB.

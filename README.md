@@ -81,6 +81,7 @@ It exits with 0. If any input is over, the last line is like `Over the limits: 2
 **The file** may be `-`, as in `./dump | out/ulpcheck measure exp -`, and may have up to 16 MiB.
 - Either every line is `INPUT RESULT`, in any order, or every line is `RESULT`, in order from input 0x0000.
 - A number is one to four hex digits, with an optional `0x`. Blank lines are skipped, and `#` or `//` begins a comment.
+- A number of fewer than four digits, not counting `0x`, needs a space, a tab or a line break after it, or else it may have been cut off. A last line that ends in four digits needs no line break. This can't catch a cut number that has since gained a space or a line break, as from an editor: that's measured as it stands.
 - With `--raw`, the file is instead exactly 131,072 bytes: the results in order, low byte first.
 - Anything else exits with 2, and the message gives the first bad line, the inputs that are missing, or a raw file's size.
 
@@ -103,10 +104,11 @@ That prints one report, which is named after the first file unless there's a `--
 - Files are read in the order given. The first bad line or unreadable file exits with 2, and so does an input that's in no file. No report is printed or saved, and the message is like one of these:
 
       ulpcheck: "part2.txt": line 4: input 0x4000 already has a result
+      ulpcheck: "part1.txt": line 16385: the last number may have been cut off, since it has fewer than four digits and no space, tab or line break after it
       ulpcheck: "part2.txt": line 1: input 0x4000 has 0x4764, but 0x0047 in an earlier file
       ulpcheck: 16,367 inputs are in no file, and the lowest is 0x4001
 
-  In the second, an earlier shard died in the middle of its last line. Delete that line, and measure again.
+  In the second, a shard died in the middle of its last line. Delete that line, and measure again. Don't just add a line break, or the cut number will count as a result, as it has in the third.
 
 ## What's proved
 These hold for any results that a kernel returns or a file holds. "The right answer" is the double-precision reference, rounded to a half float. A command prints, saves and exits as they say, unless it stops with 2 for one of the reasons under "Trouble".
@@ -125,7 +127,7 @@ Reading the command line, including `--raw` and the text of a `--limit`, is only
 
 **A file of results**
 
-Here and under "Several files", a file is one that can be read and has at most 16 MiB. It's taken as it stands. So if its last number was cut short, as `7e` for `7e00`, that wrong result is measured without a warning, unless another file disagrees with it.
+Here and under "Several files", a file is one that can be read and has at most 16 MiB.
 - A single text file is accepted exactly when it gives each of the 65,536 inputs one result, and its lines are all `INPUT RESULT` or all `RESULT`, apart from comments and blank lines. Those are the results that are measured, each for its own input.
 - Otherwise it's refused at its first bad line. If no line is bad, it's refused with the right number of missing inputs, and the lowest of them.
 - A raw file is accepted exactly when it has 131,072 bytes, and each result is its two bytes, low byte first.

@@ -9,6 +9,7 @@ import ./limits { Limits }
 import ./reference { Function }
 import ./render
 import ./result_file { BadResults }
+import ./result_line { lines_of }
 import ./shards { Shards, has_input, is_part_of }
 import ./sweep { Results, Sweep }
 
@@ -155,11 +156,11 @@ fn read_results(file: cli.FileOrDash, is_raw: Bool) -> Results {
 }
 
 spec fn is_in_some_file(input: Int) -> Bool {
-  any read_input(_) returned contents { has_input(contents.line_list(), input) }
+  any read_input(_) returned contents { has_input(lines_of(contents), input) }
 }
 
 spec fn are_parts_of(run: [u16]) -> Bool {
-  every read_input(_) returned contents { is_part_of(contents.line_list(), run) }
+  every read_input(_) returned contents { is_part_of(lines_of(contents), run) }
 }
 
 // Holds one file in memory at a time, and stops at the first that's bad or can't be read.

@@ -1,10 +1,11 @@
 // Reads the results that someone else's kernel wrote out.
 import system
-import ./result_line { is_well_formed, numbers_on, values_on }
+import ./result_line { cut_line, is_well_formed, lines_of, numbers_on, values_on }
 import ./sweep { Results, pattern_count }
 
 pub type LineProblem =
   | malformed
+  | cut_off
   | has_input
   | lacks_input
   | repeated(u16)
@@ -26,6 +27,8 @@ fn bits_text(bits: u16) -> Text { "0x{Int(bits).hex(4)}" }
 fn LineProblem.message(self) -> Text {
   match self {
     :malformed => "expected RESULT or INPUT RESULT, each of one to four hex digits"
+    :cut_off => "the last number may have been cut off, since it has fewer than four digits "
+      + "and no space, tab or line break after it"
     :has_input => "expected RESULT alone, as on the lines before it"
     :lacks_input => "expected INPUT RESULT, as on the lines before it"
     :repeated(input) => "input {bits_text(input)} already has a result"
@@ -80,20 +83,12 @@ spec fn is_bad(lines: [List<u8>], at: Int) -> Bool {
       })
 }
 
-// Takes the lines one at a time, since a list of them could be 16 times the size of the file.
-pub fn cut_line(text: [u8]) -> ([u8], [u8]) {
-  claim text.is_empty() or text.line_list() == [result.0] + result.1.line_list()
-
-  (line, some(rest)) = text.cut('\n') else return (text, text[text.size..])
-  (line.strip_suffix("\r") else line, rest)
-}
-
 // The results that the lines so far have given, indexed by input.
 type Given { results: List<u16?>, count: Size = 0, has_inputs: Bool = false }
   where results.size == pattern_count
 
 fn Given.add(edit self, line: [u8]) {
-  numbers = numbers_on(line) else fail LineProblem.malformed
+  numbers = numbers_on(line)
   returned = numbers.last() else return
   has_input = numbers.size == 2
   if @count > 0 and has_input != @has_inputs {
@@ -109,7 +104,7 @@ fn Given.add(edit self, line: [u8]) {
 
 pub fn parse_text(text: [u8]) -> Results {
   claim never panics
-  spec lines = text.line_list()
+  spec lines = lines_of(text)
   claim succeeds
     == ((every at in 0..lines.size { not is_bad(lines, at) })
       and every input in 0..65_536 { is_given_before(lines, lines.size, input) })
@@ -148,7 +143,7 @@ pub fn parse_text(text: [u8]) -> Results {
 
   var given = Given { results: List.filled(pattern_count, none) }, rest = text, number = 0
   while not rest.is_empty() {
-    invariant 0 <= number <= lines.size and rest.line_list() == lines[number..]
+    invariant 0 <= number <= lines.size and lines_of(rest) == lines[number..]
     invariant given.count == lines[..number].count(has_result)
 
     // The lines so far are all good, which is why a line that's refused is the first bad one.

@@ -28,6 +28,8 @@ test "the first bad line is given, counting every line, ahead of any missing inp
     ("# input result\n0001 3c00\n\n0x0000 0x3c00\n1 3c00\nxxxx\n", 5, LineProblem.repeated(1)),
     ("\r\n# 1 2\n1\n1 2\nx", 4, LineProblem.has_input),
     ("// 1\n0 2\n1\nx", 3, LineProblem.lacks_input),
+    ("0 1\n0 1", 2, LineProblem.cut_off),
+    ("0 1\n1", 2, LineProblem.cut_off),
     ("1 2 3\n", 1, LineProblem.malformed),
     ("1\n2\r\r\n", 2, LineProblem.malformed),
     ("1\n2\r", 2, LineProblem.malformed),
@@ -38,9 +40,9 @@ test "the first bad line is given, counting every line, ahead of any missing inp
 
 test "a line after a whole file is still looked at" {
   results = result_lines().join("\n")
-  expect parse_text(results + "\n\n0") fails :bad_line(65_538, :one_too_many)
+  expect parse_text(results + "\n\n0\n") fails :bad_line(65_538, :one_too_many)
   expect parse_text(results + "\ndone") fails :bad_line(65_537, :malformed)
-  expect parse_text(pair_lines().join("\n") + "\n0 1") fails :bad_line(65_537, :repeated(0))
+  expect parse_text(pair_lines().join("\n") + "\n0 1\n") fails :bad_line(65_537, :repeated(0))
 }
 
 test "a repeat can't make up for a missing input" {

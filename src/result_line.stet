@@ -1,4 +1,22 @@
-// Reads the numbers on one line of a text file of results.
+// Reads the numbers on one line of a text file of results. A line keeps its line break, since that
+// may be all that shows its last number to be whole.
+import ./result_file { LineProblem }
+
+pub spec fn lines_of(text: [u8]) -> List<List<u8>> {
+  decreases text.size
+
+  if text.is_empty() { return [] }
+  end = min(text.find_or_end('\n') + 1, text.size)
+  [text[..end]] + lines_of(text[end..])
+}
+
+// Takes the lines one at a time, since a list of them could be 16 times the size of the file.
+pub fn cut_line(text: [u8]) -> ([u8], [u8]) {
+  claim text.is_empty() or lines_of(text) == [result.0] + lines_of(result.1)
+
+  end = if text.find('\n') is some(at) { at + 1 } else { text.size }
+  (text[..end], text[end..])
+}
 
 spec fn begins_comment(line: [u8], at: Int) -> Bool {
   appears_at(line, "#", at) or appears_at(line, "//", at)
@@ -17,13 +35,24 @@ spec fn is_number(word: [u8]) -> Bool {
   1 <= digits_of(word).size <= 4 and every byte in digits_of(word) { digit_of(byte) < 16 }
 }
 
-// At most two numbers, with only spaces and tabs around them, and perhaps a comment.
+// Nothing tells a number that's short from one that was cut off, but a blank or line break after
+// it.
+spec fn ends_in_short_number(content: [u8]) -> Bool {
+  content.last() is some(byte)
+    and not byte.is_space()
+    and content.word_list().last() is some(word)
+    and digits_of(word).size < 4
+}
+
+// At most two whole numbers, with only spaces and tabs around them, and perhaps a comment.
 pub spec fn is_well_formed(line: [u8]) -> Bool {
   opaque
   content = content_of(line)
   content.word_list().size <= 2
     and (every word in content.word_list() { is_number(word) })
-    and every byte in content { byte is not '\n' | '\r' | 0x0c }
+    and not ends_in_short_number(content)
+    and not content.has(0x0c)
+    and every at, byte in content { byte != '\r' or content.get(at + 1) == '\n' }
 }
 
 pub spec fn values_on(line: [u8]) -> [Int] {
@@ -41,33 +70,49 @@ fn without_comment(line: [u8]) -> [u8] {
   line
 }
 
+fn without_prefix(word: [u8]) -> [u8] {
+  if word.starts_with("0x") or word.starts_with("0X") { word[2..] } else { word }
+}
+
 fn parse_number(word: [u8]) -> u16? {
   claim (result is not none) == is_number(word)
   claim if result is some(number) { number == value_of_digits(digits_of(word), 16) }
 
-  digits = if word.starts_with("0x") or word.starts_with("0X") { word[2..] } else { word }
+  digits = without_prefix(word)
   if digits.size > 4 { return none }
   u16.of(try digits.parse_digits(16))
 }
 
-// Returns none unless the line has at most two numbers, and nothing else but a comment.
-pub fn numbers_on(line: [u8]) -> List<u16>? {
-  claim (result is not none) == is_well_formed(line)
-  claim if result is some(numbers) {
-    numbers.size == values_on(line).size <= 2
-      and every at, number in numbers { number == values_on(line)[at] }
+fn has_stray_cr(text: [u8]) -> Bool {
+  claim result == any at, byte in text { byte == '\r' and text.get(at + 1) != '\n' }
+
+  for at, byte in text {
+    if byte == '\r' and text.get(at + 1) != '\n' { return true }
+  }
+
+  false
+}
+
+// Fails unless the line has at most two whole numbers, and nothing else but a comment.
+pub fn numbers_on(line: [u8]) -> List<u16> {
+  claim succeeds == is_well_formed(line)
+  claim if succeeds {
+    result.size == values_on(line).size <= 2
+      and every at, number in result { number == values_on(line)[at] }
   }
 
   content = without_comment(line)
 
   // `words` would also split at a form feed or a stray CR.
-  if content.any(byte => byte.is_space() and byte != ' ' and byte != '\t') { return none }
+  if content.has(0x0c) or has_stray_cr(content) { fail LineProblem.malformed }
 
-  var numbers = List<u16>()
+  var numbers = List<u16>(), is_short = false
   for word in content.words() {
-    if numbers.size == 2 { return none }
-    numbers.push(try parse_number(word))
+    if numbers.size == 2 { fail LineProblem.malformed }
+    numbers.push(parse_number(word) else fail LineProblem.malformed)
+    is_short = without_prefix(word).size < 4
   }
 
+  if is_short and content.last() is some(byte) and not byte.is_space() { fail LineProblem.cut_off }
   numbers
 }

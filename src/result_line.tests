@@ -3,7 +3,7 @@ test "every pattern is read, however it's spelled" {
   for bits in 0..65_536 {
     digits = bits.hex(width)
     for word in [digits, digits.upper_ascii(), "0x" + digits, "0X" + digits.upper_ascii()] {
-      expect numbers_on(word) == [u16(bits)]
+      expect numbers_on(word + "\n") == [u16(bits)]
     }
   }
 }
@@ -17,7 +17,7 @@ test "a line with only blanks or a comment has no numbers" {
   expect numbers_on(each("", " \t", "#", "//", " # 1 // 2", "/// 1", "#\r1")) == []
 }
 
-expect numbers_on(['1', '#', 0xff, 0]) == [1]
+expect numbers_on(['1', ' ', '#', 0xff, 0]) == [1]
 
 test "a word that isn't one to four hex digits is refused" {
   word = each(
@@ -41,12 +41,25 @@ test "a word that isn't one to four hex digits is refused" {
     "\u{feff}1",
     "１",
   )
-  expect numbers_on(each("", "1 ") + word) is none
+  expect numbers_on(each("", "1 ") + word + each("", "\n")) fails :malformed
 }
 
 test "only spaces and tabs are blanks" {
   other = each("\r", "\u{b}", "\u{c}", "\u{0}", "\u{a0}")
-  expect numbers_on(each(other, "1" + other, other + "1", "1" + other + "2")) is none
+  expect numbers_on(each(other, "1" + other, other + "1", "1" + other + "2")) fails :malformed
 }
 
-expect numbers_on("1 2 3") is none
+expect numbers_on("1 2 3") fails :malformed
+
+test "a number of fewer than four digits needs a space, a tab or a line break after it" {
+  start = each("", "3c00 ") + each("", "0x", "0X")
+  digits = each("7", "07", "007")
+  for after in [" ", "\t", "\n", "\r\n", " #", "\t//"] {
+    expect numbers_on(start + digits + after).last() == 7
+  }
+
+  for after in ["", "#", "//", "# 1\n", "// 1\r\n"] {
+    expect numbers_on(start + digits + after) fails :cut_off
+    expect numbers_on(start + "0007" + after).last() == 7
+  }
+}

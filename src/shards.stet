@@ -1,6 +1,6 @@
 // Joins the results of a run that was split over several text files.
-import ./result_file { BadResults, LineProblem, cut_line, parse_text }
-import ./result_line { is_well_formed, numbers_on, values_on }
+import ./result_file { BadResults, LineProblem, parse_text }
+import ./result_line { cut_line, is_well_formed, lines_of, numbers_on, values_on }
 import ./sweep { Results, pattern_count }
 
 spec fn names(lines: [List<u8>], at: Int, input: Int) -> Bool {
@@ -56,7 +56,7 @@ pub spec fn Shards.fit(self, run: [u16]) -> Bool {
 }
 
 fn Shards.add_line(edit self, line: [u8], edit in_this_file: Set<u16>) {
-  numbers = numbers_on(line) else fail LineProblem.not_a_pair
+  numbers = numbers_on(line) catch :malformed { fail LineProblem.not_a_pair }
   if numbers.is_empty() { return }
   [input, returned] = numbers else fail LineProblem.not_a_pair
   if in_this_file.has(input) { fail LineProblem.repeated(input) }
@@ -72,7 +72,7 @@ fn Shards.add_line(edit self, line: [u8], edit in_this_file: Set<u16>) {
 
 pub fn Shards.add(edit self, text: [u8]) {
   claim never panics
-  spec lines = text.line_list()
+  spec lines = lines_of(text)
   spec earlier = (old @given)
   claim succeeds == every at in 0..lines.size { not is_bad(lines, at, earlier) }
   claim succeeds or fails BadResults.bad_line(_, _)
@@ -94,14 +94,14 @@ pub fn Shards.add(edit self, text: [u8]) {
 
   // A good log that's cut off at any byte is refused, or gives only results that all of it gave.
   claim every log: List<u8>, run: List<u16> {
-    if text.is_prefix_of(log) and is_part_of(log.line_list(), run) and (old self).fit(run) {
+    if text.is_prefix_of(log) and is_part_of(lines_of(log), run) and (old self).fit(run) {
       fails or @fit(run)
     }
   }
 
   var in_this_file = Set<u16>(), rest = text, number = 0
   while not rest.is_empty() {
-    invariant 0 <= number <= lines.size and rest.line_list() == lines[number..]
+    invariant 0 <= number <= lines.size and lines_of(rest) == lines[number..]
     invariant every at in 0..number { not is_bad(lines, at, earlier) }
     invariant every at in 0..number {
       if values_on(lines[at]) is [input, returned] {
@@ -145,14 +145,14 @@ pub fn Shards.results(self) -> Results {
 }
 
 proof fn pieces_are_parts(pieces: [List<u8>], run: [u16]) {
-  spec lines = pieces.flat_map(piece => piece.line_list())
+  spec lines = pieces.flat_map(piece => lines_of(piece))
 
   require is_part_of(lines, run)
 
-  claim every piece in pieces { is_part_of(piece.line_list(), run) }
+  claim every piece in pieces { is_part_of(lines_of(piece), run) }
   claim every input in 0..65_536 {
     if has_input(lines, input) {
-      any piece in pieces { has_input(piece.line_list(), input) }
+      any piece in pieces { has_input(lines_of(piece), input) }
     }
   }
 
@@ -165,13 +165,13 @@ proof fn pieces_are_parts(pieces: [List<u8>], run: [u16]) {
 // However a good file of pairs is split between its lines, each piece is a part of its results, and
 // the pieces have every input. `read_shards` claims that such files give just those results.
 pub proof fn splitting_keeps_the_results(whole: [u8], pieces: [List<u8>], run: Results) {
-  require whole.line_list() == pieces.flat_map(piece => piece.line_list())
-  require every line in whole.line_list() { values_on(line).size != 1 }
+  require lines_of(whole) == pieces.flat_map(piece => lines_of(piece))
+  require every line in lines_of(whole) { values_on(line).size != 1 }
   require parse_text(whole) returns results and results == run
 
-  claim every piece in pieces { is_part_of(piece.line_list(), run) }
+  claim every piece in pieces { is_part_of(lines_of(piece), run) }
   claim every input in 0..65_536 {
-    any piece in pieces { has_input(piece.line_list(), input) }
+    any piece in pieces { has_input(lines_of(piece), input) }
   }
 
   pieces_are_parts(pieces, run)

@@ -35,7 +35,9 @@ test "the first bad line is counted from the start of its own file" {
     ("# shard 2\n1 3c00\n2 3c00\n1 3c00\nx", 4, LineProblem.repeated(1)),
     ("2 3c00\n\n2 3c01\n", 3, LineProblem.repeated(2)),
     ("3c00\n3c00\n", 1, LineProblem.not_a_pair),
-    ("2 3c00\r\n3", 2, LineProblem.not_a_pair),
+    ("2 3c00\r\n3\n", 2, LineProblem.not_a_pair),
+    ("2 3c00\r\n3", 2, LineProblem.cut_off),
+    ("1 3c0", 1, LineProblem.cut_off),
     ("2 3 4\n", 1, LineProblem.not_a_pair),
     ("2 3c00\r", 1, LineProblem.not_a_pair),
     ("\u{feff}2 3c00\n", 1, LineProblem.not_a_pair),
@@ -47,13 +49,13 @@ test "the first bad line is counted from the start of its own file" {
 
 test "two results for one input are refused, even two zeros or two NaNs" {
   (first, second) = each((0x3c00, 0x3c01), (0x7e, 0x7e00), (0, 0x8000), (0x7e00, 0x7e01))
-  texts = ["5 {first.hex(1)}", "6 0", "4 0\n5 {second.hex(1)}\nx"]
+  texts = ["5 {first.hex(1)}\n", "6 0\n", "4 0\n5 {second.hex(1)}\nx"]
   expect join(texts) fails BadResults.bad_line(2, problem)
     and problem == :disagrees(5, u16(second), u16(first))
 }
 
 test "a file after a whole run is still looked at" {
-  expect join([pair_lines().join(""), "0 2"]) fails :bad_line(1, :disagrees(0, 2, 1))
+  expect join([pair_lines().join(""), "0 2\n"]) fails :bad_line(1, :disagrees(0, 2, 1))
 }
 
 test "an overlap can't make up for an input that's in no file" {

@@ -252,14 +252,19 @@ def check_limits(function, expected, sweep):
         assert run(*command, "--limit", items, exit_code=exit_code) == report + verdict, items
 
 
-NUMBER = rb"(?:0[xX])?([0-9a-fA-F]{1,4})"
-LINE = re.compile(rb"[ \t]*(?:%b(?:[ \t]+%b)?[ \t]*)?(?:(?:#|//).*)?" % (NUMBER, NUMBER))
+NUMBER = rb"(?:0[xX])?([0-9a-fA-F]{4}|[0-9a-fA-F]{1,3}(?=[ \t]|\r?\n))"
+LINE = re.compile(rb"[ \t]*(?:%b(?:[ \t]+%b)?[ \t]*)?(?:(?:#|//).*)?(?:\r?\n)?" % (NUMBER, NUMBER))
+
+
+def numbered_lines(text):
+    """Each line keeps its line break."""
+    return enumerate(re.split(rb"(?<=\n)", text), 1)
 
 
 def read_results(text):
     """The results in a text file, or else a pattern for the message that refuses it."""
     results, widths = {}, set()
-    for number, line in enumerate(re.split(rb"\r?\n", text), 1):
+    for number, line in numbered_lines(text):
         match = LINE.fullmatch(line)
         if not match:
             return f": line {number}: "
@@ -283,10 +288,11 @@ def untidy_lines(rng, has_inputs):
         rng.shuffle(rows)
     for row in rows:
         words = [rng.choice(["%x", "%04X", "0x%03x", "%#X"]) % number for number in row]
+        is_short = len(words[-1].lower().removeprefix("0x")) < 4
         yield (
             rng.choice(["", "", " \t", "\n", "# 1\r\n"])
             + rng.choice([" ", "\t", " \t "]).join(words)
-            + rng.choice(["", "", "\t", "#2", " // 3 4"])
+            + rng.choice(["", "", "\t", " #2" if is_short else "#2", " // 3 4"])
             + rng.choice(["\n", "\r\n"])
         ).encode()
 
@@ -343,7 +349,7 @@ def read_shards(files):
     results = {}
     for name, text in files.items():
         own = {}
-        for number, line in enumerate(re.split(rb"\r?\n", text), 1):
+        for number, line in numbered_lines(text):
             match = LINE.fullmatch(line)
             if match and match[1] is None:
                 continue
@@ -376,7 +382,7 @@ def check_shards():
         at = rng.randrange(len(shards))
         if shards[at] and rng.random() < 0.5:
             texts[at] = damaged_text(rng, shards[at])
-        stray = b"%x %x" % (rng.randrange(65536), rng.randrange(65536))
+        stray = b"%x %04x" % (rng.randrange(65536), rng.randrange(65536))
         texts.insert(at, rng.choice([b"", b"", b"# idle", rng.choice(lines), stray]))
 
         files = {f"part{index}.txt": text for index, text in enumerate(texts)}
