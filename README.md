@@ -128,14 +128,16 @@ Reading the command line, including `--raw` and the text of a `--limit`, is only
 **A file of results**
 
 Here and under "Several files", a file is one that can be read and has at most 16 MiB.
-- A single text file is accepted exactly when it gives each of the 65,536 inputs one result, and its lines are all `INPUT RESULT` or all `RESULT`, apart from comments and blank lines. Those are the results that are measured, each for its own input.
+- A single text file is accepted exactly when it gives each of the 65,536 inputs one result, and its lines are all `INPUT RESULT` or all `RESULT`, apart from comments and blank lines, with a blank or a line break after each short number. Those are the results that are measured, each for its own input.
 - Otherwise it's refused at its first bad line. If no line is bad, it's refused with the right number of missing inputs, and the lowest of them.
+- A good text file that's cut off at any byte is either refused, or gives just the results of the whole file.
 - A raw file is accepted exactly when it has 131,072 bytes, and each result is its two bytes, low byte first.
 - The report, the verdict and the saved file depend on just the results, the function, the name and the limits, whether the results came from a built-in kernel, a file, several files or standard input.
 
 **Several files**
 - They're accepted exactly when every line is `INPUT RESULT`, a comment or blank, no file repeats an input, no two files give an input different results, and each of the 65,536 inputs is in some file. Those are the results that are measured, in whatever order the files come.
-- However a good file of pairs is split between its lines, the parts give the results of the whole.
+- However a good file of pairs is split just after its line breaks, the parts give the results of the whole.
+- A good log that's cut off at any byte is either refused, or adds only results that the whole log has.
 - Files are read in the order given, and none is read after one that's bad or can't be read. A bad file is refused at its first bad line. If none is bad but some inputs are in no file, the run is refused with the right number of those, and the lowest of them.
 
 **Limits**
@@ -162,5 +164,6 @@ Here and under "Several files", a file is one that can be read and has at most 1
 - The rest of the text: the histograms, the returned, expected and reference values, setting a comparison's rows out as a table, the kernels' names, and `list`. So is how a half float is spelled, which is read back for every pattern.
 - That of equal errors, the input with the lowest bits is the one that's printed. The model checks this, with the figures of all nine reports and of 90 comparisons.
 - The whole way from a file to a verdict. The model checks 108 lists of limits on raw files, 122 untidy or damaged text files, and 40 runs that are split with overlaps, gaps or damage.
+- That a cut log is refused or unharmed when `cat` has joined it to a comment, which is tried on drawn logs.
 - Which command lines, such as one with a second `-`, which items of a `--limit` and which damaged reports are refused, the help, and the messages for trouble.
 - That `--save` leaves the old report or the new one, and never a part, after a crash, a failing disk or a second run at the same time.

@@ -182,6 +182,42 @@ pub proof fn cutting_changes_no_result(whole: [u8], size: Size, run: Results, cu
   require parse_text(whole[..size]) returns results and results == cut_run
 
   claim cut_run == run
+
+  (kept, lines) = (lines_of(whole[..size]), lines_of(whole))
+  prove every at, line in lines { is_well_formed(line) } by { prove not is_bad(lines, at) }
+  prove every at, line in kept { is_well_formed(line) } by { prove not is_bad(kept, at) }
+  result_line.cutting_changes_no_number(whole, whole[..size])
+  prove is_given_before(kept, kept.size, 0) and is_given_before(kept, kept.size, 1)
+
+  // The last line can't have lost its result and kept its input, since it's like an earlier line.
+  prove every at, line in kept {
+    if has_result(line) { values_on(line) == values_on(lines[at]) }
+  } by {
+    if at == kept.size - 1 {
+      prove any earlier in 0..at { has_result(kept[earlier]) }
+      prove not is_bad(kept, at) and not is_bad(lines, at)
+      prove every earlier in 0..at {
+        if has_result(kept[earlier]) { values_on(line).size == values_on(lines[at]).size }
+      } by {
+        prove kept[earlier] == lines[earlier]
+      }
+    }
+  }
+
+  prove every at, line in kept {
+    if has_result(line) { input_on(kept, at) == input_on(lines, at) }
+  } by {
+    prove kept[..at] == lines[..at]
+  }
+
+  prove every input in 0..65_536 { cut_run[input] == run[input] } by {
+    prove is_given_before(kept, kept.size, input)
+    prove every at, line in kept {
+      if gives(kept, at, input) { cut_run[input] == run[input] }
+    } by {
+      prove values_on(line) == values_on(lines[at])
+    }
+  }
 }
 
 pub fn parse_raw(raw: [u8]) -> Results {

@@ -2,6 +2,8 @@
 // may be all that shows its last number to be whole.
 import ./result_file { LineProblem }
 
+part proofs/result_line
+
 pub spec fn lines_of(text: [u8]) -> List<List<u8>> {
   decreases text.size
 

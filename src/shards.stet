@@ -97,6 +97,8 @@ pub fn Shards.add(edit self, text: [u8]) {
     if text.is_prefix_of(log) and is_part_of(lines_of(log), run) and (old self).fit(run) {
       fails or @fit(run)
     }
+  } by {
+    if succeeds { a_start_is_a_part(log, text, run) }
   }
 
   var in_this_file = Set<u16>(), rest = text, number = 0
@@ -144,6 +146,25 @@ pub fn Shards.results(self) -> Results {
   @given.map(each => each else panic("none is missing"))
 }
 
+proof fn a_start_is_a_part(log: [u8], start: [u8], run: [u16]) {
+  spec kept = lines_of(start)
+
+  require start.is_prefix_of(log), is_part_of(lines_of(log), run)
+  require every at in 0..kept.size { is_good(kept, at) }
+
+  claim is_part_of(kept, run)
+
+  lines = lines_of(log)
+  prove every at, line in lines { is_well_formed(line) } by { prove is_good(lines, at) }
+  prove every at, line in kept { is_well_formed(line) } by { prove is_good(kept, at) }
+  result_line.cutting_changes_no_number(log, start)
+  prove every at, line in kept {
+    values_on(line).is_empty() or values_on(line) == values_on(lines[at])
+  } by {
+    prove is_good(lines, at) and is_good(kept, at)
+  }
+}
+
 proof fn pieces_are_parts(pieces: [List<u8>], run: [u16]) {
   spec lines = pieces.flat_map(piece => lines_of(piece))
 
@@ -162,10 +183,11 @@ proof fn pieces_are_parts(pieces: [List<u8>], run: [u16]) {
   }
 }
 
-// However a good file of pairs is split between its lines, each piece is a part of its results, and
-// the pieces have every input. `read_shards` claims that such files give just those results.
+// However a good file of pairs is split just after its line breaks, each piece is a part of its
+// results, and the pieces have every input. `read_shards` claims that such files give those
+// results.
 pub proof fn splitting_keeps_the_results(whole: [u8], pieces: [List<u8>], run: Results) {
-  require lines_of(whole) == pieces.flat_map(piece => lines_of(piece))
+  require whole == pieces.flat_map(piece => piece), result_line.is_split_after_line_breaks(pieces)
   require every line in lines_of(whole) { values_on(line).size != 1 }
   require parse_text(whole) returns results and results == run
 
@@ -174,5 +196,6 @@ pub proof fn splitting_keeps_the_results(whole: [u8], pieces: [List<u8>], run: R
     any piece in pieces { has_input(lines_of(piece), input) }
   }
 
+  result_line.splitting_keeps_the_lines(pieces)
   pieces_are_parts(pieces, run)
 }
