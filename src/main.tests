@@ -704,3 +704,15 @@ test "a number is whole if it has four digits, or a blank or line break after it
       == refusal("65,532 inputs are in no file, and the lowest is 0x0004")
   })
 }
+
+test "a shard whose lines end in CR alone is refused, even after a comment" with scenarios {
+  message = `"cr.txt": line 1: its comment has a CR that no LF follows`
+  with_tool(() => {
+    write_shards()
+    write_file("a.txt", "# shard 1\r\nbc00 35e3\r\n")
+    write_file("cr.txt", "# shard 2\rbc00 7e00\r")
+    files = each(all_parts, "a.txt", "")
+    expect run_command("measure exp {files} cr.txt --limit 1 --save a.json") == refusal(message)
+    expect read_file("a.json") is none
+  })
+}
