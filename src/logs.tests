@@ -21,3 +21,10 @@ pub fn Pair.text(self) -> Text { "{@input.text()} {@returned.text()}{@tail.text}
 
 // What `cat` may put after a log that was cut off.
 pub const headers: List<Text> = ["", "# shard 2\n", "// shard 2\n"]
+
+// What may end a line where a log was written, whether or not it's allowed here.
+pub table Ending | text: Str {
+  lf             | "\n"
+  cr_lf          | "\r\n"
+  cr             | "\r"
+}

@@ -1,5 +1,5 @@
 import random
-import ./logs { Pair, headers }
+import ./logs { Ending, Pair, headers }
 import ./result_file
 
 // Each input has a different result, and never itself, so any shift or swap shows.
@@ -82,4 +82,29 @@ test "a log that's cut off is refused, or gives only its own results" (a: Pair, 
       }
     }
   }
+}
+
+// A line without a pair is a comment.
+test "however a log's lines end, it's refused or no result is lost" (lines: List<(Pair?, Ending)>) {
+  var log = "", written = Map<u16, u16>(), has_lone_cr = false
+  for (line, ending) in lines {
+    if line is some(pair) {
+      if written.has(pair.input.value) { continue }
+      written[pair.input.value] = pair.returned.value
+    }
+
+    log.add((line?.text() else "# shard") + ending.text)
+    if ending is :cr { has_lone_cr = true }
+  }
+
+  var shards = Shards()
+  shards.add(log) catch _ {
+    expect has_lone_cr
+    expect result_file.parse_text(log) fails :bad_line(_, _)
+    return
+  }
+
+  for input, returned in written { expect shards.given[input] == returned }
+  expect result_file.parse_text(log) fails BadResults.missing(count, _)
+    and count == 65_536 - written.size
 }
