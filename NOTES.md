@@ -32,8 +32,8 @@
 
 ### Measuring a file
 - A kernel's name is `--name`, or else FILE as typed, or `stdin` for `-`. It's saved as it is, and printed with U+FFFD in place of each control character.
-- A number is one to four hex digits, with an optional `0x`, in either case. Only spaces and tabs separate or surround numbers. `#` or `//` begins a comment, which may hold any bytes.
-- Lines end in LF or CRLF, which the last may lack. Outside a comment, any other CR makes a bad line, and so does a byte order mark.
+- A number is one to four hex digits, with an optional `0x`, in either case. Only spaces and tabs separate or surround numbers. `#` or `//` begins a comment, which may hold any bytes but a stray CR.
+- Lines end in LF or CRLF, which the last may lack. Any other CR makes a bad line, even in a comment or as the last byte. So does a byte order mark outside a comment.
 - A number of fewer than four digits, not counting `0x`, has to be followed by a space, a tab or a line break. Otherwise its line is bad, and the message says that it may have been cut off. That goes ahead of any other complaint about the line, unless it has a third number, a stray character or a word that's no number, such as a bare `0x`.
 - Either every line with a number is `RESULT`, in order from input 0x0000, or every one is `INPUT RESULT`, in any order. The first decides which.
 - A repeated input is a bad line, even with the same result, and so is a 65,537th result. The message gives the first bad line, counting every line from 1. Failing that, it says how many inputs are missing, and the lowest.

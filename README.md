@@ -81,6 +81,7 @@ It exits with 0. If any input is over, the last line is like `Over the limits: 2
 **The file** may be `-`, as in `./dump | out/ulpcheck measure exp -`, and may have up to 16 MiB.
 - Either every line is `INPUT RESULT`, in any order, or every line is `RESULT`, in order from input 0x0000.
 - A number is one to four hex digits, with an optional `0x`. Blank lines are skipped, and `#` or `//` begins a comment.
+- Lines end in LF or CRLF. A CR that no LF follows makes a bad line, even in a comment.
 - A number of fewer than four digits, not counting `0x`, needs a space, a tab or a line break after it, or else it may have been cut off. A last line that ends in four digits needs no line break. This can't catch a cut number that has since gained a space or a line break, as from an editor: that's measured as it stands.
 - With `--raw`, the file is instead exactly 131,072 bytes: the results in order, low byte first.
 - Anything else exits with 2, and the message gives the first bad line, the inputs that are missing, or a raw file's size.
@@ -128,7 +129,7 @@ Reading the command line, including `--raw` and the text of a `--limit`, is only
 **A file of results**
 
 Here and under "Several files", a file is one that can be read and has at most 16 MiB.
-- A single text file is accepted exactly when it gives each of the 65,536 inputs one result, and its lines are all `INPUT RESULT` or all `RESULT`, apart from comments and blank lines, with a blank or a line break after each short number. Those are the results that are measured, each for its own input.
+- A single text file is accepted exactly when it gives each of the 65,536 inputs one result, and its lines are all `INPUT RESULT` or all `RESULT`, apart from comments and blank lines, with a blank or a line break after each short number, and an LF after each CR. Those are the results that are measured, each for its own input.
 - Otherwise it's refused at its first bad line. If no line is bad, it's refused with the right number of missing inputs, and the lowest of them.
 - A good text file that's cut off at any byte is either refused, or gives just the results of the whole file.
 - A raw file is accepted exactly when it has 131,072 bytes, and each result is its two bytes, low byte first.
@@ -163,7 +164,7 @@ Here and under "Several files", a file is one that can be read and has at most 1
 - That a kernel is handed each NaN with its own bits, which is tried on `exp-half`. What each kernel computes is only spot-checked.
 - The rest of the text: the histograms, the returned, expected and reference values, setting a comparison's rows out as a table, the kernels' names, and `list`. So is how a half float is spelled, which is read back for every pattern.
 - That of equal errors, the input with the lowest bits is the one that's printed. The model checks this, with the figures of all nine reports and of 90 comparisons.
-- The whole way from a file to a verdict. The model checks 108 lists of limits on raw files, 122 untidy or damaged text files, and 40 runs that are split with overlaps, gaps or damage.
+- The whole way from a file to a verdict. The model checks 108 lists of limits on raw files, 124 untidy or damaged text files, and 40 runs that are split with overlaps, gaps or damage.
 - That a cut log is refused or unharmed when `cat` has joined it to a comment, which is tried on drawn logs.
 - Which command lines, such as one with a second `-`, which items of a `--limit` and which damaged reports are refused, the help, and the messages for trouble.
 - That `--save` leaves the old report or the new one, and never a part, after a crash, a failing disk or a second run at the same time.

@@ -6,6 +6,7 @@ import ./sweep { Results, pattern_count }
 pub type LineProblem =
   | malformed
   | cut_off
+  | cr_in_comment
   | has_input
   | lacks_input
   | repeated(u16)
@@ -29,6 +30,7 @@ fn LineProblem.message(self) -> Text {
     :malformed => "expected RESULT or INPUT RESULT, each of one to four hex digits"
     :cut_off => "the last number may have been cut off, since it has fewer than four digits "
       + "and no space, tab or line break after it"
+    :cr_in_comment => "its comment has a CR that no LF follows"
     :has_input => "expected RESULT alone, as on the lines before it"
     :lacks_input => "expected INPUT RESULT, as on the lines before it"
     :repeated(input) => "input {bits_text(input)} already has a result"

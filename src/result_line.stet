@@ -46,7 +46,8 @@ spec fn ends_in_short_number(content: [u8]) -> Bool {
     and digits_of(word).size < 4
 }
 
-// At most two whole numbers, with only spaces and tabs around them, and perhaps a comment.
+// At most two whole numbers, with only spaces and tabs around them, and perhaps a comment. Even
+// there, a CR is only allowed in the CRLF that ends the line.
 pub spec fn is_well_formed(line: [u8]) -> Bool {
   opaque
   content = content_of(line)
@@ -54,7 +55,9 @@ pub spec fn is_well_formed(line: [u8]) -> Bool {
     and (every word in content.word_list() { is_number(word) })
     and not ends_in_short_number(content)
     and not content.has(0x0c)
-    and every at, byte in content { byte != '\r' or content.get(at + 1) == '\n' }
+    and every at, byte in line {
+      byte != '\r' or (at == line.size - 2 and line[at + 1] == '\n')
+    }
 }
 
 pub spec fn values_on(line: [u8]) -> [Int] {
@@ -85,16 +88,6 @@ fn parse_number(word: [u8]) -> u16? {
   u16.of(try digits.parse_digits(16))
 }
 
-fn has_stray_cr(text: [u8]) -> Bool {
-  claim result == any at, byte in text { byte == '\r' and text.get(at + 1) != '\n' }
-
-  for at, byte in text {
-    if byte == '\r' and text.get(at + 1) != '\n' { return true }
-  }
-
-  false
-}
-
 // Fails unless the line has at most two whole numbers, and nothing else but a comment.
 pub fn numbers_on(line: [u8]) -> List<u16> {
   claim succeeds == is_well_formed(line)
@@ -106,7 +99,9 @@ pub fn numbers_on(line: [u8]) -> List<u16> {
   content = without_comment(line)
 
   // `words` would also split at a form feed or a stray CR.
-  if content.has(0x0c) or has_stray_cr(content) { fail LineProblem.malformed }
+  for at, byte in content {
+    if byte == 0x0c or (byte == '\r' and line[at..] != "\r\n") { fail LineProblem.malformed }
+  }
 
   var numbers = List<u16>(), is_short = false
   for word in content.words() {
@@ -116,5 +111,9 @@ pub fn numbers_on(line: [u8]) -> List<u16> {
   }
 
   if is_short and content.last() is some(byte) and not byte.is_space() { fail LineProblem.cut_off }
+
+  // If lines end in CR alone, this comment holds all of those after it.
+  comment = line[content.size..]
+  if (comment.strip_suffix("\r\n") else comment).has('\r') { fail LineProblem.cr_in_comment }
   numbers
 }

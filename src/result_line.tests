@@ -14,7 +14,12 @@ test "blanks may surround numbers, and a comment may touch them" {
 }
 
 test "a line with only blanks or a comment has no numbers" {
-  expect numbers_on(each("", " \t", "#", "//", " # 1 // 2", "/// 1", "#\r1")) == []
+  expect numbers_on(each("", " \t", "#", "//", " # 1 // 2", "/// 1", "#\r\n")) == []
+}
+
+test "a CR in a comment is refused, unless an LF follows it" {
+  start = each("#", "//", "1 3c00 # 2")
+  expect numbers_on(start + each("\r", "\r1", "\r1\n", "\r\r\n", "\r \r\n")) fails :cr_in_comment
 }
 
 expect numbers_on(['1', ' ', '#', 0xff, 0]) == [1]

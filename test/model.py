@@ -253,7 +253,8 @@ def check_limits(function, expected, sweep):
 
 
 NUMBER = rb"(?:0[xX])?([0-9a-fA-F]{4}|[0-9a-fA-F]{1,3}(?=[ \t]|\r?\n))"
-LINE = re.compile(rb"[ \t]*(?:%b(?:[ \t]+%b)?[ \t]*)?(?:(?:#|//).*)?(?:\r?\n)?" % (NUMBER, NUMBER))
+COMMENT = rb"(?:#|//)[^\r\n]*"
+LINE = re.compile(rb"[ \t]*(?:%b(?:[ \t]+%b)?[ \t]*)?(?:%b)?(?:\r?\n)?" % (NUMBER, NUMBER, COMMENT))
 
 
 def numbered_lines(text):
@@ -340,6 +341,7 @@ def check_text_files():
         lines = list(untidy_lines(rng, has_inputs))
         assert len(read_results(b"".join(lines))) == 65536
         check_text(b"".join(lines))
+        check_text(b"".join(lines) + b"# again\r" + lines[0])
         for _ in range(60):
             check_text(damaged_text(rng, lines))
 
