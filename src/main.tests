@@ -716,3 +716,27 @@ test "a shard whose lines end in CR alone is refused, even after a comment" with
     expect read_file("a.json") is none
   })
 }
+
+test "two files that disagree are both named, with their lines" with scenarios {
+  (arguments, message) = each(
+    (
+      "a.txt b.txt c.txt d.txt",
+      `"d.txt": line 2: input 0x0199 has 0x3c00, but 0x0003 in "b.txt", line 4`,
+    ),
+    ("- nan.txt", `"nan.txt": line 1: input 0x7e00 has 0x7e01, but 0x7e00 in "stdin", line 2`),
+    ("nan.txt -", `"stdin": line 2: input 0x7e00 has 0x7e00, but 0x7e01 in "nan.txt", line 1`),
+    (
+      "'a\"\n\\' -",
+      `"stdin": line 1: input 0x0000 has 0x3c00, but 0x0001 in "a\x22\x0a\x5c", line 1`,
+    ),
+  )
+  with_tool(() => {
+    write_file("a.txt", "0197 3c00\n")
+    write_file("b.txt", "# shard 2\n\n0198 3c00\n0199 3\n")
+    write_file("c.txt", "0199 0003\n")
+    write_file("d.txt", "0198 3c00\n0199 3c00\n")
+    write_file("nan.txt", "7e00 7e01\n")
+    write_file("a\"\n\\", "0 1\n")
+    expect run_command("measure exp {arguments}", input: "0 3c00\n7e00 7e00\n") == refusal(message)
+  })
+}
