@@ -348,7 +348,7 @@ def check_text_files():
 
 def read_shards(files):
     """The results in several files, or else a pattern for the message that refuses them."""
-    results = {}
+    results, places = {}, {}
     for name, text in files.items():
         own = {}
         for number, line in numbered_lines(text):
@@ -358,9 +358,13 @@ def read_shards(files):
             if not match or match[2] is None:
                 return f'"{name}": line {number}: '
             bits, returned = int(match[1], 16), int(match[2], 16)
-            if bits in own or results.get(bits, returned) != returned:
+            if bits in own:
                 return f'"{name}": line {number}: '
+            if results.get(bits, returned) != returned:
+                clash = f"input 0x{bits:04x} has 0x{returned:04x}, but 0x{results[bits]:04x}"
+                return f'"{name}": line {number}: {clash} in {places[bits]}$'
             own[bits] = returned
+            places.setdefault(bits, f'"{name}", line {number}')
         results.update(own)
     missing = [bits for bits in PATTERNS if bits not in results]
     if missing:
