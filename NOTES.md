@@ -1,7 +1,7 @@
 # Notes
 
 ## Open questions
-- **What if two files give one input different results?** The ticket only says that an overlap is counted once. Keeping either result would drop the other, against rule 6, and the order of the files could decide the verdict, against rule 7. So the later line is a bad line, even if both results are NaNs.
+None.
 
 ## Rules that must always hold
 1. An error is 0 ulp exactly when the result is the correctly rounded value.
@@ -43,6 +43,7 @@
 ### Measuring several files
 - Each is read by the rules for lines above, but every line with a number is `INPUT RESULT`. A file may have any of the inputs, or none, and may be named twice.
 - An input that's in several files, with the same bits for its result, is counted once. Within one file, a repeated input is still a bad line.
+- Files that give one input different bits are refused, even for two NaNs. The later line is the bad one, and the message also gives the first file that has that input, with its line.
 - Files are read in the order given, and each may have 16 MiB. The message names the file that has the first bad line or can't be read, and counts from that file's first line. Failing that, it says how many inputs are in no file, and the lowest. These exit with 2, with no report printed or saved.
 - The kernel's name is `--name`, or else the first file's and the number of others, as in `part1.txt and 3 more` or `stdin and 1,023 more`.
 - A second `-`, or `--raw` with several files, exits with 2 before anything is read.

@@ -106,10 +106,10 @@ That prints one report, which is named after the first file unless there's a `--
 
       ulpcheck: "part2.txt": line 4: input 0x4000 already has a result
       ulpcheck: "part1.txt": line 16385: the last number may have been cut off, since it has fewer than four digits and no space, tab or line break after it
-      ulpcheck: "part2.txt": line 1: input 0x4000 has 0x4764, but 0x0047 in an earlier file
+      ulpcheck: "part2.txt": line 1: input 0x4000 has 0x4764, but 0x0047 in "part1.txt", line 16385
       ulpcheck: 16,367 inputs are in no file, and the lowest is 0x4001
 
-  In the second, a shard died in the middle of its last line. Delete that line, and measure again. Don't just add a line break, or the cut number will count as a result, as it has in the third.
+  In the second, a shard died in the middle of its last line. Delete that line, and measure again. Don't just add a line break, or the cut number will count as a result, as it has in the third. That one gives both lines, since either may be the wrong one. If several earlier files have the input, it names the first.
 
 ## What's proved
 These hold for any results that a kernel returns or a file holds. "The right answer" is the double-precision reference, rounded to a half float. A command prints, saves and exits as they say, unless it stops with 2 for one of the reasons under "Trouble".

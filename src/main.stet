@@ -211,9 +211,13 @@ fn read_shards(files: [cli.FileOrDash]) -> Results {
     }
 
     invariant every run: Results { shards.fit(run) == are_parts_of(run) }
+    invariant every io.read(_, _) returned contents { contents.size <= 16 * 1024 * 1024 }
+    invariant every io.read_stdin(_) returned contents { contents.size <= 16 * 1024 * 1024 }
+    invariant not io.read failed _ and not io.read_stdin failed _
 
+    source = source_name(file)
     contents = read_input(file.path())
-    shards.add(contents) catch reason { fail NotResults { source: source_name(file), reason } }
+    shards.add(Frozen.of(source), contents) catch reason { fail NotResults { source, reason } }
   }
 
   shards.results()

@@ -597,11 +597,11 @@ test "files that don't make one run exit with 2, with no report printed or saved
     ("{all_parts} part5.txt", `"part5.txt": no such file or folder`),
     (
       "{all_parts} - --limit any",
-      `"stdin": line 1: input 0x1f79 has 0x3c07, but 0x3c08 in an earlier file`,
+      `"stdin": line 1: input 0x1f79 has 0x3c07, but 0x3c08 in "part1.txt", line 8059`,
     ),
     (
       "- {all_parts} --limit any",
-      `"part1.txt": line 8059: input 0x1f79 has 0x3c08, but 0x3c07 in an earlier file`,
+      `"part1.txt": line 8059: input 0x1f79 has 0x3c08, but 0x3c07 in "stdin", line 1`,
     ),
   )
   with_tool(() => {

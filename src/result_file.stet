@@ -3,6 +3,9 @@ import system
 import ./result_line { cut_line, is_well_formed, lines_of, numbers_on, values_on }
 import ./sweep { Results, pattern_count }
 
+// A result, and the line that gave it. All of a file's entries share its name.
+pub data Entry { returned: u16, source: Frozen<Text>, line: Size }
+
 pub type LineProblem =
   | malformed
   | cut_off
@@ -12,7 +15,7 @@ pub type LineProblem =
   | repeated(u16)
   | one_too_many
   | not_a_pair  // in one of several files
-  | disagrees(input: u16, returned: u16, earlier: u16)
+  | disagrees(input: u16, returned: u16, earlier: Entry)
 
 pub type BadResults =
   | bad_line(number: Size, problem: LineProblem)
@@ -36,7 +39,8 @@ fn LineProblem.message(self) -> Text {
     :repeated(input) => "input {bits_text(input)} already has a result"
     :one_too_many => "there are more than 65,536 results"
     :not_a_pair => "with several files, expected INPUT RESULT, each of one to four hex digits"
-    :disagrees(input, returned, earlier) => "input {bits_text(input)} has {bits_text(returned)}, but {bits_text(earlier)} in an earlier file"
+    :disagrees(input, returned, earlier) => "input {bits_text(input)} has {bits_text(returned)}, "
+      + "but {bits_text(earlier.returned)} in {quoted_line(earlier.source.value)}, line {earlier.line}"
   }
 }
 

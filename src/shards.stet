@@ -1,5 +1,5 @@
 // Joins the results of a run that was split over several text files.
-import ./result_file { BadResults, LineProblem, parse_text }
+import ./result_file { BadResults, Entry, LineProblem, parse_text }
 import ./result_line { cut_line, is_well_formed, lines_of, numbers_on, values_on }
 import ./sweep { Results, pattern_count }
 
@@ -19,12 +19,12 @@ spec fn is_good(lines: [List<u8>], at: Int) -> Bool {
       or (values_on(lines[at]) is [input, _] and not is_named_before(lines, at, input)))
 }
 
-spec fn is_bad(lines: [List<u8>], at: Int, earlier: [u16?]) -> Bool {
+spec fn is_bad(lines: [List<u8>], at: Int, earlier: [Entry?]) -> Bool {
   if not (0 <= at < lines.size) { return false }
   not is_good(lines, at)
     or (values_on(lines[at]) is [input, returned]
       and earlier.get(input) is some(some(kept))
-      and kept != returned)
+      and kept.returned != returned)
 }
 
 pub spec fn has_input(lines: [List<u8>], input: Int) -> Bool {
@@ -43,34 +43,41 @@ pub spec fn is_part_of(lines: [List<u8>], run: [u16]) -> Bool {
   }
 }
 
-// The results that the files so far have given, indexed by input.
-pub type Shards { pub readonly given: List<u16?> } where given.size == pattern_count
+// The results that the files so far have given, indexed by input, each from the first to give it.
+pub type Shards { pub readonly given: List<Entry?> } where given.size == pattern_count
 
 pub fn Shards.new() -> Shards { Shards { given: List.filled(pattern_count, none) } }
 
 // A run has each result that's been given so far.
 pub spec fn Shards.fit(self, run: [u16]) -> Bool {
   run.size == 65_536 and every input in 0..65_536 {
-    if @given[input] is some(kept) { run[input] == kept }
+    if @given[input] is some(kept) { run[input] == kept.returned }
   }
 }
 
-fn Shards.add_line(edit self, line: [u8], edit in_this_file: Set<u16>) {
+fn Shards.add_line(
+  edit self,
+  line: [u8],
+  source: Frozen<Text>,
+  number: Size,
+  edit in_this_file: Set<u16>,
+) {
   numbers = numbers_on(line) catch :malformed { fail LineProblem.not_a_pair }
   if numbers.is_empty() { return }
   [input, returned] = numbers else fail LineProblem.not_a_pair
   if in_this_file.has(input) { fail LineProblem.repeated(input) }
 
-  // Keeping either of two results could hide the kernel's worst error.
-  if @given[input] is some(earlier) and earlier != returned {
-    fail LineProblem.disagrees(input, returned, earlier)
+  if @given[input] is some(earlier) {
+    // Keeping either of two results could hide the kernel's worst error.
+    if earlier.returned != returned { fail LineProblem.disagrees(input, returned, earlier) }
+  } else {
+    @given[input] = Entry { returned, source, line: number }
   }
 
-  @given[input] = returned
   in_this_file.add(input)
 }
 
-pub fn Shards.add(edit self, text: [u8]) {
+pub fn Shards.add(edit self, source: Frozen<Text>, text: [u8]) {
   claim never panics
   spec lines = lines_of(text)
   spec earlier = (old @given)
@@ -92,6 +99,21 @@ pub fn Shards.add(edit self, text: [u8]) {
     (succeeds and @fit(run)) == ((old self).fit(run) and is_part_of(lines, run))
   }
 
+  // An input's entry stays that of the first file to give it, and a clash is shown with that one.
+  claim if succeeds {
+    every input in 0..65_536 {
+      if earlier[input] is not none {
+        @given[input] == earlier[input]
+      } else if @given[input] is some(entry) {
+        entry.source == source and names(lines, entry.line - 1, input)
+      }
+    }
+  }
+
+  claim if fails BadResults.bad_line(number, :disagrees(input, _, entry)) {
+    names(lines, number - 1, input) and earlier[input] == entry
+  }
+
   // A good log that's cut off at any byte is refused, or gives only results that all of it gave.
   claim every log: List<u8>, run: List<u16> {
     if text.is_prefix_of(log) and is_part_of(lines_of(log), run) and (old self).fit(run) {
@@ -107,7 +129,7 @@ pub fn Shards.add(edit self, text: [u8]) {
     invariant every at in 0..number { not is_bad(lines, at, earlier) }
     invariant every at in 0..number {
       if values_on(lines[at]) is [input, returned] {
-        0 <= input < 65_536 and @given[input] is some(kept) and kept == returned
+        0 <= input < 65_536 and @given[input] is some(kept) and kept.returned == returned
       }
     }
 
@@ -118,12 +140,19 @@ pub fn Shards.add(edit self, text: [u8]) {
     invariant every input in 0..65_536 {
       if earlier[input] is not none or not is_named_before(lines, number, input) {
         @given[input] == earlier[input]
+      } else {
+        @given[input] is some(entry)
+          and entry.source == source
+          and names(lines, entry.line - 1, input)
       }
     }
 
     (line, after) = cut_line(rest)
     number += 1
-    @add_line(line, edit in_this_file) catch problem { fail BadResults.bad_line(number, problem) }
+    @add_line(line, source, number, edit in_this_file) catch problem {
+      fail BadResults.bad_line(number, problem)
+    }
+
     rest = after
   }
 }
@@ -143,7 +172,7 @@ pub fn Shards.results(self) -> Results {
     fail BadResults.in_no_file(@given.count(each => each is none), u16(lowest))
   }
 
-  @given.map(each => each else panic("none is missing"))
+  @given.map(each => each?.returned else panic("none is missing"))
 }
 
 proof fn a_start_is_a_part(log: [u8], start: [u8], run: [u16]) {

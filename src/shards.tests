@@ -11,7 +11,7 @@ fn pair_lines() -> List<Text> {
 
 fn join(texts: [Text]) -> Results {
   var shards = Shards()
-  for text in texts { shards.add(text) }
+  for at, text in texts { shards.add(Frozen.of("part{at}"), text) }
   shards.results()
 }
 
@@ -47,15 +47,18 @@ test "the first bad line is counted from the start of its own file" {
     and p == problem
 }
 
+fn on_first_line(returned: u16) -> Entry { Entry { returned, source: Frozen.of("part0"), line: 1 } }
+
 test "two results for one input are refused, even two zeros or two NaNs" {
   (first, second) = each((0x3c00, 0x3c01), (0x7e, 0x7e00), (0, 0x8000), (0x7e00, 0x7e01))
   texts = ["5 {first.hex(1)}\n", "6 0\n", "4 0\n5 {second.hex(1)}\nx"]
   expect join(texts) fails BadResults.bad_line(2, problem)
-    and problem == :disagrees(5, u16(second), u16(first))
+    and problem == :disagrees(5, u16(second), on_first_line(u16(first)))
 }
 
 test "a file after a whole run is still looked at" {
-  expect join([pair_lines().join(""), "0 2\n"]) fails :bad_line(1, :disagrees(0, 2, 1))
+  expect join([pair_lines().join(""), "0 2\n"]) fails BadResults.bad_line(1, problem)
+    and problem == :disagrees(0, 2, on_first_line(1))
 }
 
 test "an overlap can't make up for an input that's in no file" {
@@ -71,11 +74,11 @@ test "a log that's cut off is refused, or gives only its own results" (a: Pair, 
   for ending in ["\n", "\r\n"] {
     log = a.text() + ending + b.text() + ending
     var whole = Shards()
-    whole.add(log)
+    whole.add(Frozen.of("log"), log)
     for size in 0..=log.size {
       for header in headers {
         var cut = Shards()
-        cut.add(log[..size] + header) catch _ { continue }
+        cut.add(Frozen.of("log"), log[..size] + header) catch _ { continue }
         for input, given in cut.given {
           if given is not none { expect given == whole.given[input] }
         }
@@ -98,13 +101,13 @@ test "however a log's lines end, it's refused or no result is lost" (lines: List
   }
 
   var shards = Shards()
-  shards.add(log) catch _ {
+  shards.add(Frozen.of("log"), log) catch _ {
     expect has_lone_cr
     expect result_file.parse_text(log) fails :bad_line(_, _)
     return
   }
 
-  for input, returned in written { expect shards.given[input] == returned }
+  for input, returned in written { expect shards.given[input]?.returned == returned }
   expect result_file.parse_text(log) fails BadResults.missing(count, _)
     and count == 65_536 - written.size
 }
