@@ -60,12 +60,12 @@ expect_exit 2 "$PROGRAM" compare single.json padded.json
 # A wrong file is refused without being read to its end, however large it is.
 dd if=/dev/null of=disk.img bs=1048576 seek=100000 2> /dev/null  # It's sparse, so it takes no room.
 expect_exit 2 "$PROGRAM" compare single.json disk.img
-expect_text err "ulpcheck: \"disk.img\": it's too large"
+expect_text err "ulpcheck: \"disk.img\": it's over 16 MiB"
 rm disk.img
 
 from_long_pipe() { { head -c 200000000 /dev/zero 2> /dev/null && touch drained; } | "$@"; }
 expect_exit 2 from_long_pipe "$PROGRAM" compare /dev/stdin single.json
-expect_text err "it's too large"
+expect_text err "it's over 16 MiB"
 [ ! -e drained ] || { echo "compare read all of a 200 MB pipe"; exit 1; }
 
 # The bound is the same for results, whether they come from a file or from standard input.
@@ -89,9 +89,15 @@ for filler in '\n' ' ' '#'; do
 
   echo >> padded.txt
   expect_exit 2 "$PROGRAM" measure exp padded.txt
-  expect_text err "it's too large"
+  expect_text err "it's over 16 MiB"
   expect_exit 2 piped "$PROGRAM" measure exp -
-  expect_text err "it's too large"
+  expect_text err "ulpcheck: \"stdin\": it's over 16 MiB"
+done
+
+# Standard input has one name, whatever goes wrong with it.
+for arguments in - '- --raw' '- ones.txt'; do
+  expect_exit 2 "$PROGRAM" measure exp $arguments < .
+  expect_text err "ulpcheck: \"stdin\": it's a folder"
 done
 
 # Raw results are taken as they are, even if they begin like a byte order mark and a line ending.
@@ -109,9 +115,9 @@ cmp out ones.report
 
 echo >> padded.txt
 expect_exit 2 "$PROGRAM" measure exp full.txt padded.txt
-expect_text err "\"padded.txt\": it's too large"
+expect_text err "\"padded.txt\": it's over 16 MiB"
 expect_exit 2 piped "$PROGRAM" measure exp full.txt -
-expect_text err "\"standard input\": it's too large"
+expect_text err "\"stdin\": it's over 16 MiB"
 
 # A run in thousands of parts gets the report of the whole, and they aren't all open at once.
 with_few_files() { (ulimit -n 64 && "$@"); }
