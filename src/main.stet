@@ -309,6 +309,9 @@ fn run(command: Command) -> u8 {
   claim never uses files except [io.read, report_on]
   claim never uses Stdin except [io.read_stdin]
 
+  // The library's words for a failed read leave out the bound, and have another name for stdin.
+  claim if io.read failed _ or io.read_stdin failed _ { never fails io.Error }
+
   // It gives up only for one of these reasons, and never goes on after one.
   claim fails
     == (Limits.parse failed _
