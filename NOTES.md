@@ -28,6 +28,7 @@ None.
 - A regression is any input whose error has grown, even if the kernel is better on the whole. So going from `exp-half` to `exp-single` is one, with 46 inputs worse and 8,617 better.
 - `compare` lists at most ten of the inputs that got worse, those with the largest errors now. Of equal errors, the lowest bit pattern comes first.
 - An input counts as `better` if its error fell at all, even if it's still above 0.
+- A text file or a saved report that's too large gets the message `"NAME": it's over 16 MiB`. Every message that quotes standard input's name calls it `"stdin"`. A path such as /dev/stdin is quoted as typed.
 - A command that can't print its output exits with 2, whatever its verdict would have been. `--save` has saved its file by then.
 
 ### Measuring a file

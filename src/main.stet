@@ -50,6 +50,16 @@ const exit_trouble: u8 = 2
 // A saved report or a file of results is under 1 MB. This leaves room for padding and comments.
 const max_file_bytes = 16 * 1024 * 1024
 
+const stdin_name = "stdin"
+
+data Unreadable { cause: io.Error }
+
+Unreadable is Shown {
+  fn text(self) -> LogLine {
+    if @cause.reason is :too_large { "{@cause.path}: it's over 16 MiB" } else { "{@cause}" }
+  }
+}
+
 data NotAReport { path: Path, reason: json.Error }
 
 NotAReport is Shown {
@@ -123,12 +133,17 @@ fn read_input(path: Path?) -> List<u8> {
     }
   }
 
-  if path is some(file) { return io.read(file, max_bytes: max_file_bytes) }
-  io.read_stdin(max_bytes: max_file_bytes)
+  if path is some(file) {
+    return io.read(file, max_bytes: max_file_bytes) catch cause { fail Unreadable { cause } }
+  }
+
+  io.read_stdin(max_bytes: max_file_bytes) catch cause {
+    fail Unreadable { cause: io.Error { ..cause, path: stdin_name } }
+  }
 }
 
 fn source_name(file: cli.FileOrDash) -> Text {
-  if file.path() is none { "stdin" } else { file.text() }
+  if file.path() is none { stdin_name } else { file.text() }
 }
 
 fn kernel_name(files: Files) -> Text {
@@ -145,7 +160,7 @@ fn read_results(file: cli.FileOrDash, is_raw: Bool) -> Results {
 
   source = source_name(file)
   contents = read_input(file.path()) catch e {
-    if is_raw and e.reason is :too_large {
+    if is_raw and e.cause.reason is :too_large {
       fail NotResults { source, reason: :larger_than(max_file_bytes) }
     }
 
@@ -183,7 +198,7 @@ fn read_shards(files: [cli.FileOrDash]) -> Results {
   // Parts that cover a run give that run, however they overlap and in whatever order they come.
   claim every run: Results {
     if are_parts_of(run) and every input in 0..65_536 { is_in_some_file(input) } {
-      fails io.Error or (succeeds and result == run)
+      fails Unreadable or (succeeds and result == run)
     }
   }
 
@@ -196,7 +211,7 @@ fn read_shards(files: [cli.FileOrDash]) -> Results {
   // The claims on `run` need these, since its proof doesn't follow the loop.
   claim every io.read(_, _) returned contents { contents.size <= 16 * 1024 * 1024 }
   claim every io.read_stdin(_) returned contents { contents.size <= 16 * 1024 * 1024 }
-  claim (fails io.Error) == (io.read failed _ or io.read_stdin failed _)
+  claim (fails Unreadable) == (io.read failed _ or io.read_stdin failed _)
   claim fails
     == (io.read failed _
       or io.read_stdin failed _
@@ -255,7 +270,7 @@ fn load(path: Path) -> Sweep {
     any io.read(from, _) returned contents { from == path and Sweep.decode(contents) == result }
   }
 
-  saved = io.read(path, max_bytes: max_file_bytes)
+  saved = read_input(path)
   Sweep.decode(saved) catch reason { fail NotAReport { path, reason } }
 }
 
