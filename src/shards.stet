@@ -116,9 +116,7 @@ pub fn Shards.add(edit self, source: Frozen<Text>, text: [u8]) {
 
   // A good log that's cut off at any byte is refused, or gives only results that all of it gave.
   claim every log: List<u8>, run: List<u16> {
-    if text.is_prefix_of(log) and is_part_of(lines_of(log), run) and (old self).fit(run) {
-      fails or @fit(run)
-    }
+    if text.is_prefix_of(log) and is_part_of(lines_of(log), run) { fails or is_part_of(lines, run) }
   } by {
     if succeeds { a_start_is_a_part(log, text, run) }
   }
