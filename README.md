@@ -35,6 +35,8 @@ To catch regressions, save a report, and compare a later one for the same functi
     out/ulpcheck compare before.json after.json
 
 A saved report holds every result, so they're compared input by input. It takes about 400 KB, and a file over 16 MiB is refused. `compare` exits with 1 if any input got worse, and with 0 if none did. Any command exits with 2 for a wrong argument or a file that it can't use.
+- `compare` goes only by an error's size. A result that turns negative or infinite is "No regression" if it's no more steps from the right answer than before.
+- A refused run leaves an older saved report in place. So a script has to stop at exit code 2, or it may compare the last run's report.
 
 To build in another kernel, add it to src/kernels.stet, as a function from one half float to another. Take any bits from that input, since converting it to an F32 loses a NaN's sign and payload. A new function goes in src/reference.stet and test/model.py.
 
@@ -90,6 +92,8 @@ It exits with 0. If any input is over, the last line is like `Over the limits: 2
 - A section that no item covers is held to 0.
 - A NaN mismatch exceeds every number, and only `any` allows it.
 - Returning 65,504 in place of infinity is only 1 ulp, even for exp(1000), so `--limit 1` lets it through. `overflow=0` catches it, as in `--limit 1,overflow=0`. For exp(Infinity) and rsqrt(0), which go by their inputs, that takes `infinities=0` and `zeros=0`.
+- Infinity in place of a finite answer is counted in steps too, so a limit can let it through. Infinity for 65,248 is 9 ulp, which passes `normal=10`.
+- `subnormals=any` also excuses subnormal inputs, so exp could return 0 for one in place of 1. `subnormals=1023` is the tighter way to allow flushing tiny results to zero.
 
 ## Measuring a run that was split
 If a slow simulator's run is split into shards, give `measure` all of their logs:

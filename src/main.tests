@@ -813,3 +813,34 @@ test "whatever is over 16 MiB is refused with its name and the bound" with scena
     expect read_file("a.json") is none
   })
 }
+
+// The right answers for exp, but for one.
+fn exp_but_for(input: u16, returned: u16) -> Sweep {
+  var results =
+    List.filled_by(65_536, bits => Function.exp.correctly_rounded(F16.from_bits(u16(bits))).bits())
+  results[input] = returned
+  Sweep { kernel: "mine", function: :exp, results }
+}
+
+test "a limit lets through what README.md warns of" with scenarios {
+  (input, returned, limit, exit_code) = each(
+    (0x498b, 0x7c00, "normal=10", 0),  // Infinity for 65,248
+    (0x498b, 0x7c00, "normal=8", 1),
+    (0x0001, 0, "subnormals=any", 0),  // 0 for 1
+    (0x0001, 0, "subnormals=1023", 1),
+    (0xc8db, 0, "subnormals=1023", 0),  // 0 for the largest subnormal answer
+  )
+  raw = exp_but_for(u16(input), u16(returned)).results.flat_map(each => each.le_bytes())
+  with_tool(() => {
+    expect run_command("measure exp - --raw --limit {limit}", input: raw).exit_code == exit_code
+  })
+}
+
+test "compare goes only by an error's size" with scenarios {
+  (input, earlier, later) = each((0xcd00, 0x0001, 0x8001), (0x498b, 0x7bee, 0x7c00))
+  with_tool(() => {
+    write_file("a.json", exp_but_for(u16(input), u16(earlier)).encode())
+    write_file("b.json", exp_but_for(u16(input), u16(later)).encode())
+    expect run_command("compare a.json b.json").exit_code == 0
+  })
+}
