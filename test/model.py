@@ -7,6 +7,8 @@ also notice an input for which double precision isn't enough to find the correct
 import bisect
 import collections
 import decimal
+import functools
+import io
 import itertools
 import json
 import math
@@ -257,19 +259,23 @@ COMMENT = rb"(?:#|//)[^\r\n]*"
 LINE = re.compile(rb"[ \t]*(?:%b(?:[ \t]+%b)?[ \t]*)?(?:%b)?(?:\r?\n)?" % (NUMBER, NUMBER, COMMENT))
 
 
+@functools.cache
+def numbers_on(line):
+    """The line keeps its line break. Returns None if it's bad."""
+    match = LINE.fullmatch(line)
+    return match and tuple(int(digits, 16) for digits in match.groups() if digits)
+
+
 def numbered_lines(text):
-    """Each line keeps its line break."""
-    return enumerate(re.split(rb"(?<=\n)", text), 1)
+    return enumerate(map(numbers_on, io.BytesIO(text)), 1)
 
 
 def read_results(text):
     """The results in a text file, or else a pattern for the message that refuses it."""
     results, widths = {}, set()
-    for number, line in numbered_lines(text):
-        match = LINE.fullmatch(line)
-        if not match:
+    for number, numbers in numbered_lines(text):
+        if numbers is None:
             return f": line {number}: "
-        numbers = [int(digits, 16) for digits in match.groups() if digits]
         if numbers:
             widths.add(len(numbers))
             bits = numbers[0] if len(numbers) == 2 else len(results)
@@ -351,13 +357,12 @@ def read_shards(files):
     results, places = {}, {}
     for name, text in files.items():
         own = {}
-        for number, line in numbered_lines(text):
-            match = LINE.fullmatch(line)
-            if match and match[1] is None:
+        for number, numbers in numbered_lines(text):
+            if numbers == ():
                 continue
-            if not match or match[2] is None:
+            if numbers is None or len(numbers) == 1:
                 return f'"{name}": line {number}: '
-            bits, returned = int(match[1], 16), int(match[2], 16)
+            bits, returned = numbers
             if bits in own:
                 return f'"{name}": line {number}: '
             if results.get(bits, returned) != returned:
