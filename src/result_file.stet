@@ -198,26 +198,13 @@ pub proof fn cutting_changes_no_result(whole: [u8], size: Size, run: Results, cu
   // The last line can't have lost its result and kept its input, since it's like an earlier line.
   prove every at, line in kept {
     if has_result(line) { values_on(line) == values_on(lines[at]) }
-  } by {
-    if at == kept.size - 1 {
-      prove any earlier in 0..at { has_result(kept[earlier]) }
-      prove not is_bad(kept, at) and not is_bad(lines, at)
-      prove every earlier in 0..at {
-        if has_result(kept[earlier]) { values_on(line).size == values_on(lines[at]).size }
-      } by {
-        prove kept[earlier] == lines[earlier]
-      }
-    }
   }
 
   prove every at, line in kept {
     if has_result(line) { input_on(kept, at) == input_on(lines, at) }
-  } by {
-    prove kept[..at] == lines[..at]
   }
 
   prove every input in 0..65_536 { cut_run[input] == run[input] } by {
-    prove is_given_before(kept, kept.size, input)
     prove every at, line in kept {
       if gives(kept, at, input) { cut_run[input] == run[input] }
     } by {

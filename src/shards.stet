@@ -181,15 +181,7 @@ proof fn a_start_is_a_part(log: [u8], start: [u8], run: [u16]) {
 
   claim is_part_of(kept, run)
 
-  lines = lines_of(log)
-  prove every at, line in lines { is_well_formed(line) } by { prove is_good(lines, at) }
-  prove every at, line in kept { is_well_formed(line) } by { prove is_good(kept, at) }
   result_line.cutting_changes_no_number(log, start)
-  prove every at, line in kept {
-    values_on(line).is_empty() or values_on(line) == values_on(lines[at])
-  } by {
-    prove is_good(lines, at) and is_good(kept, at)
-  }
 }
 
 proof fn pieces_are_parts(pieces: [List<u8>], run: [u16]) {

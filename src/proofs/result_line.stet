@@ -18,18 +18,7 @@ proof fn words_of_a_start(text: [u8], size: Int) {
   start = text.word_start(0)
   if start < size {
     end = text.word_end(start + 1)
-    prove text[..size].word_start(0) == start
-    prove text[..size].word_end(start + 1) == min(end, size)
-    prove words == [text[start..end]] + text[end..].word_list()
-    if end <= size {
-      words_of_a_start(text[end..], size - end)
-      prove text[..size][end..] == text[end..][..size - end]
-      prove kept == [text[start..end]] + text[end..][..size - end].word_list()
-    } else {
-      prove kept == [text[start..size]]
-    }
-  } else {
-    prove text[..size].word_start(0) == size
+    if end <= size { words_of_a_start(text[end..], size - end) }
   }
 }
 
@@ -43,7 +32,6 @@ proof fn last_word_ends_the_text(text: [u8]) {
 
   start = text.word_start(0)
   end = text.word_end(start + 1)
-  prove text.word_list() == [text[start..end]] + text[end..].word_list()
   if end < text.size { last_word_ends_the_text(text[end..]) }
 }
 
@@ -58,13 +46,7 @@ proof fn content_of_a_start(line: [u8], size: Int) {
   end = content_of(line).size
   if kept.size > end {
     prove begins_comment(line, end)
-    prove not begins_comment(line[..size], end)
-    prove size == end + 1 and line[end] == '/'
     last_word_ends_the_text(kept)
-    if kept.word_list().last() is some(word) {
-      prove is_number(word)
-      prove digits_of(word)[digits_of(word).size - 1] == '/'
-    }
   }
 }
 
@@ -75,7 +57,6 @@ proof fn cutting_a_line_changes_no_number(line: [u8], kept: [u8]) {
 
   content_of_a_start(line, kept.size)
   words_of_a_start(content_of(line), content_of(kept).size)
-  prove content_of(line)[..content_of(kept).size] == content_of(kept)
   words = content_of(line).word_list()
   prove every at, word in content_of(kept).word_list() { word == words[at] } by {
     prove is_number(words[at])
@@ -97,15 +78,7 @@ proof fn lines_of_a_start(text: [u8], size: Int) {
 
   if size > 0 {
     end = min(text.find_or_end('\n') + 1, text.size)
-    prove text[..size].find_or_end('\n') == min(text.find_or_end('\n'), size)
-    prove lines == [text[..end]] + lines_of(text[end..])
-    if end <= size {
-      lines_of_a_start(text[end..], size - end)
-      prove text[..size][end..] == text[end..][..size - end]
-      prove kept == [text[..end]] + lines_of(text[end..][..size - end])
-    } else {
-      prove kept == [text[..size]]
-    }
+    if end <= size { lines_of_a_start(text[end..], size - end) }
   }
 }
 
@@ -141,7 +114,6 @@ proof fn lines_of_two(first: [u8], second: [u8]) {
   if not first.is_empty() and not second.is_empty() {
     end = first.find_or_end('\n') + 1
     prove (first + second).find_or_end('\n') == end - 1
-    prove (first + second)[end..] == first[end..] + second
     lines_of_two(first[end..], second)
   }
 }
