@@ -170,5 +170,6 @@ Here and under "Several files", a file is one that can be read and has at most 1
 - That of equal errors, the input with the lowest bits is the one that's printed. The model checks this, with the figures of all nine reports and of 90 comparisons.
 - The whole way from a file to a verdict. The model checks 108 lists of limits on raw files, 124 untidy or damaged text files, and 40 runs that are split with overlaps, gaps or damage.
 - That a cut log is refused or unharmed when `cat` has joined it to a comment, which is tried on drawn logs.
+- That two files that disagree are named with the right lines, which is tried on drawn files.
 - Which command lines, such as one with a second `-`, which items of a `--limit` and which damaged reports are refused, the help, and the messages for trouble.
 - That `--save` leaves the old report or the new one, and never a part, after a crash, a failing disk or a second run at the same time.

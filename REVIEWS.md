@@ -1,4 +1,5 @@
 # Reviews
+The owner has since decided each case below. A number that may have been cut off and a lone CR in a comment are now refused, and two files that disagree are both named. The rest stay as they are, and README.md warns of them.
 
 ## 2027-01-07, at da294c7
 **No bug found.** I tried the built program on:
