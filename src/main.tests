@@ -476,6 +476,10 @@ test "a raw file of the wrong size is refused with both sizes" with scenarios {
     expect run_command("measure exp r.bin --raw --save a.json")
       == refusal(`"r.bin": expected 131,072 bytes, but it has 131,073`)
     expect read_file("a.json") is none
+
+    write_file("r.bin", "3c00\n")
+    expect run_command("measure exp r.bin --raw")
+      == refusal(`"r.bin": expected 131,072 bytes, but it has 5`)
   })
 }
 
@@ -842,5 +846,82 @@ test "compare goes only by an error's size" with scenarios {
     write_file("a.json", exp_but_for(u16(input), u16(earlier)).encode())
     write_file("b.json", exp_but_for(u16(input), u16(later)).encode())
     expect run_command("compare a.json b.json").exit_code == 0
+  })
+}
+
+test "compare lists ten of the inputs that got worse, though thousands got better" with scenarios {
+  stdout = """
+    rsqrt: from rsqrt-half to patched
+
+    section     worst before     worst now  better  worse
+    normal             1 ulp        11 ulp   8,156     10
+    zeros              0 ulp         1 ulp       0      1
+    subnormals         1 ulp         0 ulp     242      0
+    infinities         0 ulp  NaN mismatch       0      1
+    nans               0 ulp         0 ulp       0      0
+    overflow               -             -       0      0
+
+    Regression: 12 inputs got worse.
+      0 ulp -> NaN mismatch: input 0x7c00 (Infinity), returned 0x7e00 (NaN), expected 0x0000 (0)
+      0 ulp -> 11 ulp: input 0x400a (2.0195313), returned 0x39ac (0.7089844), expected 0x39a1 (0.7036133)
+      1 ulp -> 10 ulp: input 0x4009 (2.0175781), returned 0x39ac (0.7089844), expected 0x39a2 (0.70410156)
+      1 ulp -> 9 ulp: input 0x4008 (2.015625), returned 0x39ac (0.7089844), expected 0x39a3 (0.70458984)
+      0 ulp -> 8 ulp: input 0x4007 (2.0136719), returned 0x39ab (0.7084961), expected 0x39a3 (0.70458984)
+      0 ulp -> 7 ulp: input 0x4006 (2.0117188), returned 0x39ab (0.7084961), expected 0x39a4 (0.7050781)
+      1 ulp -> 6 ulp: input 0x4005 (2.0097656), returned 0x39ab (0.7084961), expected 0x39a5 (0.7055664)
+      0 ulp -> 5 ulp: input 0x4004 (2.0078125), returned 0x39aa (0.7080078), expected 0x39a5 (0.7055664)
+      0 ulp -> 4 ulp: input 0x4003 (2.0058594), returned 0x39aa (0.7080078), expected 0x39a6 (0.7060547)
+      1 ulp -> 3 ulp: input 0x4002 (2.0039063), returned 0x39aa (0.7080078), expected 0x39a7 (0.70654297)
+      and 2 more, with no larger errors
+
+    """
+  var patched = Sweep { ..Sweep.of(:rsqrt_single), kernel: "patched" }
+  patched.results[0x0000] = 0x7bff
+  patched.results[0x7c00] = 0x7e00
+  for step in 1..=10 { patched.results[0x4000 + step] += u16(step + 1) }
+  with_tool(() => {
+    write_file("after.json", patched.encode())
+    expect run_command("check rsqrt-half --save before.json") == run_command("check rsqrt-half")
+    expect run_command("compare before.json after.json") == CommandResult { exit_code: 1, stdout }
+  })
+}
+
+test "measure's help doesn't say that --limit can be repeated" with scenarios {
+  stdout = """
+    usage: ulpcheck measure [options] FUNCTION FILE...
+    print the report for your own kernel's results; one FILE may be -
+      --name NAME   the kernel's name, if it isn't FILE
+      --raw         FILE is 131,072 bytes, low byte first, and not lines of hex
+      --save FILE   also save the report as JSON, with every result
+      --limit LIST  exit 1 if an error is over these ulp, as in normal=1,nans=any,0
+      -h, --help
+
+    """
+  with_tool(() => {
+    expect run_command("measure --help") == CommandResult { stdout }
+  })
+}
+
+test "a single file is refused in words of its own" with scenarios {
+  (contents, message) = each(
+    ("# results\n3c00\n0001 3c00\n", "line 3: expected RESULT alone, as on the lines before it"),
+    ("0000 3c00\n3c00\n", "line 2: expected INPUT RESULT, as on the lines before it"),
+    ("0 3c00 1\n", "line 1: expected RESULT or INPUT RESULT, each of one to four hex digits"),
+    ("0000 3c00\n0000 3c", "line 2: " + cut_off),
+    ("0\n".repeat(65_535), "1 input is missing, which is 0xffff"),
+  )
+  with_tool(() => {
+    write_file("r.txt", contents)
+    expect run_command("measure exp r.txt") == refusal(`"r.txt": ` + message)
+    expect run_command("measure exp -", input: contents) == refusal(`"stdin": ` + message)
+  })
+}
+
+test "an input that two files give is counted once among those that are given" with scenarios {
+  with_tool(() => {
+    write_file("a.txt", "0 3c00\n1 3c00\n")
+    write_file("b.txt", "1 3c00\n3 3c00\n")
+    expect run_command("measure exp a.txt b.txt")
+      == refusal("65,533 inputs are in no file, and the lowest is 0x0002")
   })
 }

@@ -68,3 +68,9 @@ test "a number of fewer than four digits needs a space, a tab or a line break af
     expect numbers_on(start + "0007" + after).last() == 7
   }
 }
+
+test "a line with several flaws is malformed first, then cut off, and has a bad comment last" {
+  expect numbers_on(each("1\r2#\r", "1\u{c}2#\r", "x 2#\r", "1 2 3#\r", "1 0x#\r")) fails :malformed
+  expect numbers_on("1 2#\r") fails :cut_off
+  expect numbers_on("1 2 #\r") fails :cr_in_comment
+}
