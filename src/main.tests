@@ -1,6 +1,7 @@
 // These tests run the real main on a simulated machine.
 import half { F16 }
 import server/scenarios { CommandResult, read_file, run_command, write_file }
+import ./logs { constant_results, log_of, pair_lines, raw_bytes, result_lines, right_answers }
 
 fn with_tool(scene: fn()) { scenarios.run(main, autostart: false, scene) }
 
@@ -265,15 +266,6 @@ test "of two --save options, the last counts" with scenarios {
   })
 }
 
-fn result_lines(results: [u16]) -> Text { results.map(each => Int(each).hex(1)).join("\n") }
-
-fn pair_lines(results: [u16]) -> Text {
-  List
-    .filled_by(results.size, input => "{input.hex(4)} {Int(results[input]).hex(4)}\n")
-    .reversed()
-    .join("")
-}
-
 test "measure reports on a file, holds it to limits, and saves what compare takes" with scenarios {
   stdout = """
     mine.txt: sigmoid on all 65,536 inputs
@@ -329,15 +321,12 @@ test "measure reports on a file, holds it to limits, and saves what compare take
     No regression: no input got worse.
 
     """
-  var results = List.filled_by(
-    65_536,
-    bits => Function.sigmoid.correctly_rounded(F16.from_bits(u16(bits))).bits(),
-  )
+  var results = right_answers(:sigmoid)
   results[0x3c00] = 0x39dc
   results[0xfc00] = 0x8000
   start = "# my sigmoid\n\n0x3800\r\n\t3800  // the least subnormal\n0X3800 # again\n\n"
   with_tool(() => {
-    write_file("mine.txt", start + result_lines(results[3..]))
+    write_file("mine.txt", start + result_lines(results[3..]).join("\n"))
     expect run_command("measure sigmoid mine.txt --limit normal=3 --save mine.json")
       == CommandResult { exit_code: 1, stdout }
     expect run_command("compare mine.json mine.json") == CommandResult { stdout: compared }
@@ -347,9 +336,9 @@ test "measure reports on a file, holds it to limits, and saves what compare take
 test "a kernel's results get check's report and saved file, however they arrive" with scenarios {
   sweep = Sweep.of(:exp_half)
   (flag, contents) = each(
-    ("", result_lines(sweep.results).into_bytes()),
-    ("", pair_lines(sweep.results).into_bytes()),
-    ("--raw", sweep.results.flat_map(each => each.le_bytes())),
+    ("", result_lines(sweep.results).join("\n").into_bytes()),
+    ("", log_of(pair_lines(sweep.results).reversed()).into_bytes()),
+    ("--raw", raw_bytes(sweep.results)),
   )
   with_tool(() => {
     checked = run_command("check exp-half")
@@ -465,14 +454,14 @@ test "raw results come from standard input, and no number allows a NaN mismatch"
   with_tool(() => {
     expect run_command(
       "measure sigmoid - --raw --name flat --limit 65535",
-      input: "08".repeat(65_536),
+      input: raw_bytes(constant_results(0x3830)),
     ) == CommandResult { exit_code: 1, stdout }
   })
 }
 
 test "a raw file of the wrong size is refused with both sizes" with scenarios {
   with_tool(() => {
-    write_file("r.bin", "08".repeat(65_536) + "\n")
+    write_file("r.bin", concat([raw_bytes(constant_results(0x3830)), "\n"]))
     expect run_command("measure exp r.bin --raw --save a.json")
       == refusal(`"r.bin": expected 131,072 bytes, but it has 131,073`)
     expect read_file("a.json") is none
@@ -485,24 +474,21 @@ test "a raw file of the wrong size is refused with both sizes" with scenarios {
 
 // A line for each input of an exp that's 1 ulp off for two of them, and keeps a NaN's payload.
 fn exp_lines() -> List<Text> {
-  List.filled_by(65_536, bits => {
-    input = F16.from_bits(u16(bits))
-    expected = Int(Function.exp.correctly_rounded(input).bits())
-    returned = match bits {
-      0x1f79 | 0x25cf => expected + 1
-      else => if input.to_f32().is_nan() { bits | 0x200 } else { expected }
-    }
+  var results = right_answers(:exp)
+  for input in [0x1f79, 0x25cf] { results[input] += 1 }
+  for input, edit returned in results {
+    if F16.from_bits(u16(input)).to_f32().is_nan() { returned = u16(input) | 0x200 }
+  }
 
-    "{bits.hex(1)} {returned.hex(1)}\n"
-  })
+  pair_lines(results, width: 1)
 }
 
 // Writes that run as four shards that overlap, beside one that had nothing to do.
 fn write_shards() {
   lines = exp_lines()
-  write_file("part1.txt", "# shard 1\n" + lines[..0x4001].join("").trim_end())
-  write_file("part2.txt", lines[0x4000..0x8001].reversed().join(""))
-  write_file("part3.txt", lines[0x7ff0..0xfffe].join(""))
+  write_file("part1.txt", "# shard 1\n" + lines[..0x4001].join("\n"))
+  write_file("part2.txt", log_of(lines[0x4000..0x8001].reversed()))
+  write_file("part3.txt", log_of(lines[0x7ff0..0xfffe]))
   write_file("part4.txt", "0xFFFD 0xFFFD\r\n0xFFFE 0xFFFE\r\n0xFFFF 0xFFFF\r\n")
   write_file("idle.txt", "// no inputs were left\n")
 }
@@ -558,7 +544,7 @@ test "several files get one report, and save what the whole run would" with scen
     expect run_command("measure exp {all_parts} --limit normal=1 --save run.json")
       == CommandResult { stdout: "part1.txt and 3 more" + shards_report + verdict }
 
-    whole = exp_lines().join("")
+    whole = log_of(exp_lines())
     _ = run_command("measure exp - --name 'part1.txt and 3 more' --save whole.json", input: whole)
     expect read_file("run.json") is some(saved) and read_file("whole.json") == saved
   })
@@ -649,7 +635,7 @@ test "no file, a second - and --raw with several are refused before any is read"
 test "--save may replace a file that's being measured" with scenarios {
   others = each("", "idle.txt")
   with_tool(() => {
-    write_file("r.txt", exp_lines().join(""))
+    write_file("r.txt", log_of(exp_lines()))
     write_file("idle.txt", "")
     expect run_command("measure exp r.txt {others} --name k --save r.txt")
       == CommandResult { stdout: "k" + shards_report }
@@ -663,9 +649,9 @@ const cut_off = "the last number may have been cut off, since it has fewer than 
 test "a shard that died inside its last number can't pass a kernel that should fail"
     with scenarios {
   lines = exp_lines()
-  start = lines[..0xd000].join("")
+  start = log_of(lines[..0xd000])
   with_tool(() => {
-    write_file("b.txt", lines[0xd001..].join(""))
+    write_file("b.txt", log_of(lines[0xd001..]))
     write_file("a.txt", start + "d000 0005")
     expect run_command("measure exp a.txt b.txt --limit 1").exit_code == 1
 
@@ -694,8 +680,11 @@ test "a short number at the end of a file, or against a comment, is refused" wit
 test "a number is whole if it has four digits, or a blank or line break after it" with scenarios {
   start = "3800#four digits\n0 # short, but whole\r\n0x0\t// so is this\n0\r\n"
   command = "measure sigmoid - --name mostly-zero"
+  var results = constant_results(0)
+  results[0x0000] = 0x3800
+  results[0xffff] = 0x7e00
   with_tool(() => {
-    stdout = run_command("{command} --raw", input: "\u{0}8" + "\u{0}".repeat(131_069) + "~").stdout
+    stdout = run_command("{command} --raw", input: raw_bytes(results)).stdout
     expect run_command(command, input: start + "0\n".repeat(65_531) + "7e00")
       == CommandResult { stdout }
 
@@ -820,8 +809,7 @@ test "whatever is over 16 MiB is refused with its name and the bound" with scena
 
 // The right answers for exp, but for one.
 fn exp_but_for(input: u16, returned: u16) -> Sweep {
-  var results =
-    List.filled_by(65_536, bits => Function.exp.correctly_rounded(F16.from_bits(u16(bits))).bits())
+  var results = right_answers(:exp)
   results[input] = returned
   Sweep { kernel: "mine", function: :exp, results }
 }
@@ -834,7 +822,7 @@ test "a limit lets through what README.md warns of" with scenarios {
     (0x0001, 0, "subnormals=1023", 1),
     (0xc8db, 0, "subnormals=1023", 0),  // 0 for the largest subnormal answer
   )
-  raw = exp_but_for(u16(input), u16(returned)).results.flat_map(each => each.le_bytes())
+  raw = raw_bytes(exp_but_for(u16(input), u16(returned)).results)
   with_tool(() => {
     expect run_command("measure exp - --raw --limit {limit}", input: raw).exit_code == exit_code
   })

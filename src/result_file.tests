@@ -1,26 +1,18 @@
 import random
 import sim
-import ./logs { Pair, headers }
+import ./logs { Pair, headers, pair_lines, raw_bytes, result_lines, scrambled_results }
 
-// Each input has a different result, and never itself, so any shift or swap shows.
-fn result_for(input: Int) -> u16 { u16.wrap(input * 40_503 + 1) }
-fn all_results() -> List<u16> { List.filled_by(65_536, result_for) }
-
-fn result_lines() -> List<Text> { all_results().map(each => Int(each).hex(1)) }
-
-fn pair_lines() -> List<Text> {
-  List.filled_by(65_536, input => "{input.hex(4)} {Int(result_for(input)).hex(4)}")
-}
+const run = scrambled_results()
 
 test "results are read in order, with either line ending, which the last may lack" {
   ending = each("\n", "\r\n", "\n\n# 1\r\n\r\n")
-  expect parse_text(result_lines().join(ending) + each("", ending)) == all_results()
+  expect parse_text(result_lines(run).join(ending) + each("", ending)) == run
 }
 
 test "pairs are read in any order" {
-  var lines = pair_lines(), rng = random.new(1)
+  var lines = pair_lines(run), rng = random.new(1)
   rng.shuffle(edit lines)
-  expect parse_text("# one\n\n" + lines.join("\n")) == all_results()
+  expect parse_text("# one\n\n" + lines.join("\n")) == run
 }
 
 test "the first bad line is given, counting every line, ahead of any missing input" {
@@ -39,14 +31,14 @@ test "the first bad line is given, counting every line, ahead of any missing inp
 }
 
 test "a line after a whole file is still looked at" {
-  results = result_lines().join("\n")
+  results = result_lines(run).join("\n")
   expect parse_text(results + "\n\n0\n") fails :bad_line(65_538, :one_too_many)
   expect parse_text(results + "\ndone") fails :bad_line(65_537, :malformed)
-  expect parse_text(pair_lines().join("\n") + "\n0 1\n") fails :bad_line(65_537, :repeated(0))
+  expect parse_text(pair_lines(run).join("\n") + "\n0 1\n") fails :bad_line(65_537, :repeated(0))
 }
 
 test "a repeat can't make up for a missing input" {
-  var lines = pair_lines()
+  var lines = pair_lines(run)
   lines[0xffff] = lines[7]
   expect parse_text(lines.join("\n")) fails :bad_line(65_536, :repeated(7))
 }
@@ -54,8 +46,8 @@ test "a repeat can't make up for a missing input" {
 test "missing inputs are counted, and the lowest is given" {
   expect parse_text(each("", "\n", "# 1")) fails :missing(65_536, 0)
   expect parse_text("3 3c00\n0 3c00\n1 3c00\nffff 7e00\n") fails :missing(65_532, 2)
-  expect parse_text(result_lines()[1..].join("\n")) fails :missing(1, 0xffff)
-  expect parse_text(pair_lines()[1..].join("\n")) fails :missing(1, 0)
+  expect parse_text(result_lines(run)[1..].join("\n")) fails :missing(1, 0xffff)
+  expect parse_text(pair_lines(run)[1..].join("\n")) fails :missing(1, 0)
 }
 
 expect BadResults.missing(1, 0x7c01).message() == "1 input is missing, which is 0x7c01"
@@ -64,8 +56,7 @@ expect BadResults.bad_line(65_537, :one_too_many).message()
   == "line 65537: there are more than 65,536 results"
 
 test "a raw file has the results in order, low byte first" {
-  raw = all_results().flat_map(each => [u8(each % 256), u8(each / 256)])
-  expect parse_raw(raw) == all_results()
+  expect parse_raw(raw_bytes(run)) == run
 }
 
 test "a raw file of any other size is refused" {
@@ -75,7 +66,7 @@ test "a raw file of any other size is refused" {
 
 test "a file that's cut off in its last line is refused, or gives the same results" (last: Pair) {
   set_time_limit(120s)
-  var lines = pair_lines()
+  var lines = pair_lines(run)
   _ = lines.swap_remove(last.input.value)
   start = lines.join("\n") + "\n"
   log = start + last.text() + "\r\n"

@@ -1,13 +1,8 @@
 import random
-import ./logs { Ending, Pair, headers }
+import ./logs { Ending, Pair, headers, log_of, pair_lines, scrambled_results }
 import ./result_file
 
-// Each input has a different result, and never itself, so any shift or swap shows.
-fn result_for(input: Int) -> u16 { u16.wrap(input * 40_503 + 1) }
-
-fn pair_lines() -> List<Text> {
-  List.filled_by(65_536, input => "{input.hex(4)} {Int(result_for(input)).hex(4)}\n")
-}
+const run = scrambled_results()
 
 fn join(texts: [Text]) -> Results {
   var shards = Shards()
@@ -16,18 +11,19 @@ fn join(texts: [Text]) -> Results {
 }
 
 test "however a file is split between its lines, the parts give the results of the whole" {
-  var lines = pair_lines(), rng = random.new(1)
+  var lines = pair_lines(run), rng = random.new(1)
   rng.shuffle(edit lines)
-  lines.insert(0, "# input result\r\n")
-  parts = lines.chunks(each(1, 7, 20_000, 65_536)).map(part => part.join(""))
-  expect join(parts) == result_file.parse_text(lines.join(""))
+  lines.insert(0, "# input result\r")  // This line ends in CRLF.
+  parts = lines.chunks(each(1, 7, 20_000, 65_536)).map(part => log_of(part))
+  expect join(parts) == result_file.parse_text(log_of(lines))
 }
 
 test "files may overlap, be empty and come in any order" {
-  lines = pair_lines()
-  (low, high) = (lines[..40_000].join(""), lines[39_000..].join("").trim_end())
-  texts: List<Text> = each([low, high], [high, "", low, "// idle"], [low, low, high, lines[9]])
-  expect join(texts) == List.filled_by(65_536, result_for)
+  lines = pair_lines(run)
+  (low, high) = (log_of(lines[..40_000]), lines[39_000..].join("\n"))
+  texts: List<Text> =
+    each([low, high], [high, "", low, "// idle"], [low, low, high, log_of(lines[9..10])])
+  expect join(texts) == run
 }
 
 test "the first bad line is counted from the start of its own file" {
@@ -57,14 +53,15 @@ test "two results for one input are refused, even two zeros or two NaNs" {
 }
 
 test "a file after a whole run is still looked at" {
-  expect join([pair_lines().join(""), "0 2\n"]) fails BadResults.bad_line(1, problem)
+  expect join([log_of(pair_lines(run)), "0 2\n"]) fails BadResults.bad_line(1, problem)
     and problem == :disagrees(0, 2, on_first_line(1))
 }
 
 test "an overlap can't make up for an input that's in no file" {
-  lines = pair_lines()
+  lines = pair_lines(run)
   expect join(["", "# 1"]) fails :in_no_file(65_536, 0)
-  expect join([lines[..9].join(""), lines[8], lines[10..].join("")]) fails :in_no_file(1, 9)
+  texts = [log_of(lines[..9]), log_of(lines[8..9]), log_of(lines[10..])]
+  expect join(texts) fails :in_no_file(1, 9)
 }
 
 expect BadResults.in_no_file(1, 9).message() == "1 input is in no file, which is 0x0009"
