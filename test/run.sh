@@ -18,6 +18,12 @@ expect_text() {
   grep -qF -- "$2" "$1" || { echo "expected '$2' in $1, but got: $(cat "$1")"; exit 1; }
 }
 
+# Prints a file, and then a filler character as many times as it takes to make exactly 16 MiB.
+pad_to_16_mib() {
+  cat "$1"
+  head -c $((16 * 1024 * 1024 - $(wc -c < "$1"))) /dev/zero | tr '\0' "$2"
+}
+
 expect_exit 0 "$PROGRAM" list
 expect_text out exp-single
 
@@ -51,8 +57,7 @@ if [ -w /dev/full ]; then
 fi
 
 # A report may be padded to 16 MiB, and no further.
-padding=$((16 * 1024 * 1024 - $(wc -c < half.json)))
-{ cat half.json; head -c $padding /dev/zero | tr '\0' ' '; } > padded.json
+pad_to_16_mib half.json ' ' > padded.json
 expect_exit 1 "$PROGRAM" compare single.json padded.json
 echo >> padded.json
 expect_exit 2 "$PROGRAM" compare single.json padded.json
@@ -80,8 +85,7 @@ yes 3c00 | head -n 65536 > ones.txt
 expect_exit 0 "$PROGRAM" measure exp ones.txt --name ones
 mv out ones.report
 for filler in '\n' ' ' '#'; do
-  padding=$((16 * 1024 * 1024 - $(wc -c < ones.txt)))
-  { cat ones.txt; head -c $padding /dev/zero | tr '\0' "$filler"; } > padded.txt
+  pad_to_16_mib ones.txt "$filler" > padded.txt
   expect_exit 0 "$PROGRAM" measure exp padded.txt --name ones
   cmp out ones.report
   expect_exit 0 piped "$PROGRAM" measure exp - --name ones
@@ -107,8 +111,7 @@ expect_text raw.json '"results":[48111,3519,10,0,'
 
 # With several files, the bound is for each.
 awk 'BEGIN { for (input = 0; input < 65536; input++) printf "%x 3c00\n", input }' > pairs.txt
-padding=$((16 * 1024 * 1024 - $(wc -c < pairs.txt)))
-{ cat pairs.txt; head -c $padding /dev/zero | tr '\0' '\n'; } > padded.txt
+pad_to_16_mib pairs.txt '\n' > padded.txt
 cp padded.txt full.txt
 expect_exit 0 piped "$PROGRAM" measure exp full.txt - padded.txt --name ones
 cmp out ones.report
