@@ -4,6 +4,8 @@ import ./result_file { LineProblem }
 
 part proofs/result_line
 
+const form_feed: u8 = 0x0c
+
 pub spec fn lines_of(text: [u8]) -> List<List<u8>> {
   decreases text.size
 
@@ -88,6 +90,28 @@ fn parse_number(word: [u8]) -> u16? {
   u16.of(try digits.parse_digits(16))
 }
 
+fn parse_numbers(content: [u8]) -> List<u16>? {
+  if content.has(form_feed) { return none }  // `words` would take it for a blank.
+  var numbers = List<u16>()
+  for word in content.words() {
+    if numbers.size == 2 { return none }
+    numbers.push(try parse_number(word))
+  }
+
+  numbers
+}
+
+fn may_be_cut_off(content: [u8]) -> Bool {
+  claim result == ends_in_short_number(content)
+
+  byte = content.last() else return false
+  if byte.is_space() { return false }
+  content.words().last() is some(word) and without_prefix(word).size < 4
+}
+
+// Finds the first CR that isn't part of the line's own CRLF.
+fn find_stray_cr(line: [u8]) -> Int? { (line.strip_suffix("\r\n") else line).find('\r') }
+
 // Fails unless the line has at most two whole numbers, and nothing else but a comment.
 pub fn numbers_on(line: [u8]) -> List<u16> {
   claim succeeds == is_well_formed(line)
@@ -97,23 +121,15 @@ pub fn numbers_on(line: [u8]) -> List<u16> {
   }
 
   content = without_comment(line)
+  stray_cr = find_stray_cr(line)
 
-  // `words` would also split at a form feed or a stray CR.
-  for at, byte in content {
-    if byte == 0x0c or (byte == '\r' and line[at..] != "\r\n") { fail LineProblem.malformed }
-  }
-
-  var numbers = List<u16>(), is_short = false
-  for word in content.words() {
-    if numbers.size == 2 { fail LineProblem.malformed }
-    numbers.push(parse_number(word) else fail LineProblem.malformed)
-    is_short = without_prefix(word).size < 4
-  }
-
-  if is_short and content.last() is some(byte) and not byte.is_space() { fail LineProblem.cut_off }
+  // A line with several flaws gets the message for the first one here, as NOTES.md says. So it's
+  // only called cut off if it's otherwise a line of numbers, and its comment is judged last.
+  if stray_cr is some(at) and at < content.size { fail LineProblem.malformed }
+  numbers = parse_numbers(content) else fail LineProblem.malformed
+  if may_be_cut_off(content) { fail LineProblem.cut_off }
 
   // If lines end in CR alone, this comment holds all of those after it.
-  comment = line[content.size..]
-  if (comment.strip_suffix("\r\n") else comment).has('\r') { fail LineProblem.cr_in_comment }
+  if stray_cr is not none { fail LineProblem.cr_in_comment }
   numbers
 }
