@@ -2,10 +2,12 @@
 import cli
 import io
 import json
+import system
 import unicode
 import ./comparison { Comparison, has_regression }
 import ./kernels { Kernel }
 import ./limits { Limits }
+import ./raw_file { WrongSize }
 import ./reference { Function }
 import ./render
 import ./result_file { BadResults }
@@ -66,10 +68,10 @@ NotAReport is Shown {
   fn text(self) -> LogLine { "{@path} isn't a saved report: {@reason}" }
 }
 
-data NotResults { source: Text, reason: BadResults }
+data NotResults { source: Text, reason: Text }
 
 NotResults is Shown {
-  fn text(self) -> LogLine { "{@source}: {@reason}" }
+  fn text(self) -> LogLine { "{@source}: {system.unquoted_line(@reason)}" }
 }
 
 fn print_help(lines: [LogLine]) {
@@ -154,20 +156,26 @@ fn kernel_name(files: Files) -> Text {
 fn read_results(file: cli.FileOrDash, is_raw: Bool) -> Results {
   claim if succeeds {
     any read_input(path) returned contents {
-      path == file.path() and result_file.parse(contents, is_raw) == result
+      path == file.path()
+        and result
+          == if is_raw { raw_file.parse(contents) } else { result_file.parse_text(contents) }
     }
   }
 
   source = source_name(file)
   contents = read_input(file.path()) catch e {
     if is_raw and e.cause.reason is :too_large {
-      fail NotResults { source, reason: :larger_than(max_file_bytes) }
+      fail NotResults { source, reason: WrongSize.more_than(max_file_bytes).message() }
     }
 
     fail e
   }
 
-  result_file.parse(contents, is_raw) catch reason { fail NotResults { source, reason } }
+  if is_raw {
+    raw_file.parse(contents) catch e { fail NotResults { source, reason: e.message() } }
+  } else {
+    result_file.parse_text(contents) catch e { fail NotResults { source, reason: e.message() } }
+  }
 }
 
 spec fn is_in_some_file(input: Int) -> Bool {
@@ -232,7 +240,9 @@ fn read_shards(files: [cli.FileOrDash]) -> Results {
 
     source = source_name(file)
     contents = read_input(file.path())
-    shards.add(Frozen.of(source), contents) catch reason { fail NotResults { source, reason } }
+    shards.add(Frozen.of(source), contents) catch e {
+      fail NotResults { source, reason: e.message() }
+    }
   }
 
   shards.results()
@@ -332,7 +342,8 @@ fn run(command: Command) -> u8 {
     == (Limits.parse failed _
       or io.read failed _
       or io.read_stdin failed _
-      or result_file.parse failed _
+      or raw_file.parse failed _
+      or result_file.parse_text failed _
       or Shards.add failed _
       or Shards.results failed _
       or Sweep.decode failed _
@@ -344,7 +355,8 @@ fn run(command: Command) -> u8 {
   claim if Limits.parse failed _
       or io.read failed _
       or io.read_stdin failed _
-      or result_file.parse failed _
+      or raw_file.parse failed _
+      or result_file.parse_text failed _
       or Shards.add failed _
       or Shards.results failed _ {
     io.save never called and io.write_stdout never called

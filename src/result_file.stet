@@ -1,4 +1,4 @@
-// Reads the results that someone else's kernel wrote out.
+// Reads the results that someone else's kernel wrote out as text.
 import system
 import ./result_line { cut_line, is_well_formed, lines_of, numbers_on, values_on }
 import ./sweep { Results, pattern_count }
@@ -21,10 +21,6 @@ pub type BadResults =
   | bad_line(number: Size, problem: LineProblem)
   | missing(count: Size, lowest: u16)
   | in_no_file(count: Size, lowest: u16)
-  | wrong_size(bytes: Size)
-  | larger_than(bytes: Size)  // a raw file that wasn't read to its end
-
-const raw_size = 2 * pattern_count
 
 fn bits_text(bits: u16) -> Text { "0x{Int(bits).hex(4)}" }
 
@@ -53,8 +49,6 @@ pub fn BadResults.message(self) -> Text {
     :in_no_file(1, lowest) => "1 input is in no file, which is {bits_text(lowest)}"
     :in_no_file(count, lowest) =>
       "{count.with_commas()} inputs are in no file, and the lowest is {bits_text(lowest)}"
-    :wrong_size(bytes) => "expected 131,072 bytes, but it has {bytes.with_commas()}"
-    :larger_than(bytes) => "expected 131,072 bytes, but it has more than {bytes.with_commas()}"
   }
 }
 
@@ -211,21 +205,4 @@ pub proof fn cutting_changes_no_result(whole: [u8], size: Size, run: Results, cu
       prove values_on(line) == values_on(lines[at])
     }
   }
-}
-
-pub fn parse_raw(raw: [u8]) -> Results {
-  claim never panics
-  claim if raw.size != 131_072 {
-    fails BadResults.wrong_size(size) and size == raw.size
-  } else {
-    succeeds
-      and every input, returned in result { returned == raw[2 * input] + 256 * raw[2 * input + 1] }
-  }
-
-  if raw.size != raw_size { fail BadResults.wrong_size(raw.size) }
-  List.filled_by(pattern_count, input => raw.le16(2 * input) else panic("the size was checked"))
-}
-
-pub fn parse(contents: [u8], is_raw: Bool) -> Results {
-  if is_raw { parse_raw(contents) } else { parse_text(contents) }
 }

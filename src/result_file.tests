@@ -1,6 +1,6 @@
 import random
 import sim
-import ./logs { Pair, headers, pair_lines, raw_bytes, result_lines, scrambled_results }
+import ./logs { Pair, headers, pair_lines, result_lines, scrambled_results }
 
 const run = scrambled_results()
 
@@ -54,15 +54,6 @@ expect BadResults.missing(1, 0x7c01).message() == "1 input is missing, which is 
 
 expect BadResults.bad_line(65_537, :one_too_many).message()
   == "line 65537: there are more than 65,536 results"
-
-test "a raw file has the results in order, low byte first" {
-  expect parse_raw(raw_bytes(run)) == run
-}
-
-test "a raw file of any other size is refused" {
-  size = each(0, 1, 65_536, 131_070, 131_071, 131_073, 131_074, 262_144)
-  expect parse_raw(List.filled(size, u8(0))) fails BadResults.wrong_size(n) and n == size
-}
 
 test "a file that's cut off in its last line is refused, or gives the same results" (last: Pair) {
   set_time_limit(120s)
