@@ -10,7 +10,7 @@ import ./limits { Limits }
 import ./raw_file { WrongSize }
 import ./reference { Function }
 import ./render
-import ./result_file { BadResults }
+import ./text_file { BadResults }
 import ./result_line { lines_of }
 import ./shards { Shards, has_input, is_part_of }
 import ./sweep { Results, Sweep }
@@ -157,8 +157,7 @@ fn read_results(file: cli.FileOrDash, is_raw: Bool) -> Results {
   claim if succeeds {
     any read_input(path) returned contents {
       path == file.path()
-        and result
-          == if is_raw { raw_file.parse(contents) } else { result_file.parse_text(contents) }
+        and result == if is_raw { raw_file.parse(contents) } else { text_file.parse(contents) }
     }
   }
 
@@ -174,7 +173,7 @@ fn read_results(file: cli.FileOrDash, is_raw: Bool) -> Results {
   if is_raw {
     raw_file.parse(contents) catch e { fail NotResults { source, reason: e.message() } }
   } else {
-    result_file.parse_text(contents) catch e { fail NotResults { source, reason: e.message() } }
+    text_file.parse(contents) catch e { fail NotResults { source, reason: e.message() } }
   }
 }
 
@@ -343,7 +342,7 @@ fn run(command: Command) -> u8 {
       or io.read failed _
       or io.read_stdin failed _
       or raw_file.parse failed _
-      or result_file.parse_text failed _
+      or text_file.parse failed _
       or Shards.add failed _
       or Shards.results failed _
       or Sweep.decode failed _
@@ -356,7 +355,7 @@ fn run(command: Command) -> u8 {
       or io.read failed _
       or io.read_stdin failed _
       or raw_file.parse failed _
-      or result_file.parse_text failed _
+      or text_file.parse failed _
       or Shards.add failed _
       or Shards.results failed _ {
     io.save never called and io.write_stdout never called

@@ -1,10 +1,22 @@
 // Reads the numbers on one line of a text file of results. A line keeps its line break, since that
 // may be all that shows its last number to be whole.
-import ./result_file { LineProblem }
 
 part proofs/result_line
 
 const form_feed: u8 = 0x0c
+
+// What can be wrong with a line, whatever the other lines hold.
+pub type Flaw = malformed | cut_off | cr_in_comment
+
+// Only the caller knows which lines it takes, so `expected` says that, as in "expected RESULT".
+pub fn Flaw.message(self, expected: Str) -> Text {
+  match self {
+    :malformed => "{expected}, each of one to four hex digits"
+    :cut_off => "the last number may have been cut off, since it has fewer than four digits "
+      + "and no space, tab or line break after it"
+    :cr_in_comment => "its comment has a CR that no LF follows"
+  }
+}
 
 pub spec fn lines_of(text: [u8]) -> List<List<u8>> {
   decreases text.size
@@ -125,11 +137,11 @@ pub fn numbers_on(line: [u8]) -> List<u16> {
 
   // A line with several flaws gets the message for the first one here, as NOTES.md says. So it's
   // only called cut off if it's otherwise a line of numbers, and its comment is judged last.
-  if stray_cr is some(at) and at < content.size { fail LineProblem.malformed }
-  numbers = parse_numbers(content) else fail LineProblem.malformed
-  if may_be_cut_off(content) { fail LineProblem.cut_off }
+  if stray_cr is some(at) and at < content.size { fail Flaw.malformed }
+  numbers = parse_numbers(content) else fail Flaw.malformed
+  if may_be_cut_off(content) { fail Flaw.cut_off }
 
   // If lines end in CR alone, this comment holds all of those after it.
-  if stray_cr is not none { fail LineProblem.cr_in_comment }
+  if stray_cr is not none { fail Flaw.cr_in_comment }
   numbers
 }

@@ -1,5 +1,5 @@
 // Joins the results of a run that was split over several text files.
-import ./result_file { BadResults, Entry, LineProblem, parse_text }
+import ./text_file { BadResults, Entry, LineProblem, parse }
 import ./result_line { cut_line, is_well_formed, lines_of, numbers_on, values_on }
 import ./sweep { Results, pattern_count }
 
@@ -62,7 +62,10 @@ fn Shards.add_line(
   number: Size,
   edit in_this_file: Set<u16>,
 ) {
-  numbers = numbers_on(line) catch :malformed { fail LineProblem.not_a_pair }
+  numbers = numbers_on(line) catch flaw {
+    fail if flaw is :malformed { LineProblem.not_a_pair } else { LineProblem.flawed(flaw) }
+  }
+
   if numbers.is_empty() { return }
   [input, returned] = numbers else fail LineProblem.not_a_pair
   if in_this_file.has(input) { fail LineProblem.repeated(input) }
@@ -208,7 +211,7 @@ proof fn pieces_are_parts(pieces: [List<u8>], run: [u16]) {
 pub proof fn splitting_keeps_the_results(whole: [u8], pieces: [List<u8>], run: Results) {
   require whole == pieces.flat_map(piece => piece), result_line.is_split_after_line_breaks(pieces)
   require every line in lines_of(whole) { values_on(line).size != 1 }
-  require parse_text(whole) returns results and results == run
+  require parse(whole) returns results and results == run
 
   claim every piece in pieces { is_part_of(lines_of(piece), run) }
   claim every input in 0..65_536 {

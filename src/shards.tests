@@ -1,6 +1,6 @@
 import random
 import ./logs { Ending, Pair, headers, log_of, pair_lines, scrambled_results }
-import ./result_file
+import ./text_file
 
 const run = scrambled_results()
 
@@ -15,7 +15,7 @@ test "however a file is split between its lines, the parts give the results of t
   rng.shuffle(edit lines)
   lines.insert(0, "# input result\r")  // This line ends in CRLF.
   parts = lines.chunks(each(1, 7, 20_000, 65_536)).map(part => log_of(part))
-  expect join(parts) == result_file.parse_text(log_of(lines))
+  expect join(parts) == text_file.parse(log_of(lines))
 }
 
 test "files may overlap, be empty and come in any order" {
@@ -32,8 +32,8 @@ test "the first bad line is counted from the start of its own file" {
     ("2 3c00\n\n2 3c01\n", 3, LineProblem.repeated(2)),
     ("3c00\n3c00\n", 1, LineProblem.not_a_pair),
     ("2 3c00\r\n3\n", 2, LineProblem.not_a_pair),
-    ("2 3c00\r\n3", 2, LineProblem.cut_off),
-    ("1 3c0", 1, LineProblem.cut_off),
+    ("2 3c00\r\n3", 2, LineProblem.flawed(:cut_off)),
+    ("1 3c0", 1, LineProblem.flawed(:cut_off)),
     ("2 3 4\n", 1, LineProblem.not_a_pair),
     ("2 3c00\r", 1, LineProblem.not_a_pair),
     ("\u{feff}2 3c00\n", 1, LineProblem.not_a_pair),
@@ -100,11 +100,10 @@ test "however a log's lines end, it's refused or no result is lost" (lines: List
   var shards = Shards()
   shards.add(Frozen.of("log"), log) catch _ {
     expect has_lone_cr
-    expect result_file.parse_text(log) fails :bad_line(_, _)
+    expect text_file.parse(log) fails :bad_line(_, _)
     return
   }
 
   for input, returned in written { expect shards.given[input]?.returned == returned }
-  expect result_file.parse_text(log) fails BadResults.missing(count, _)
-    and count == 65_536 - written.size
+  expect text_file.parse(log) fails BadResults.missing(count, _) and count == 65_536 - written.size
 }

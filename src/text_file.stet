@@ -1,16 +1,16 @@
 // Reads the results that someone else's kernel wrote out as text.
 import system
-import ./result_line { cut_line, is_well_formed, lines_of, numbers_on, values_on }
+import ./result_line { Flaw, cut_line, is_well_formed, lines_of, numbers_on, values_on }
 import ./sweep { Results, pattern_count }
+
+part proofs/text_file
 
 // A result, and the line that gave it. All of a file's entries share its name.
 pub data Entry { returned: u16, source: Frozen<Text>, line: Size }
 
 pub type LineProblem =
-  | malformed
-  | cut_off
-  | cr_in_comment
-  | has_input
+  | flawed(Flaw)
+  | unexpected_input
   | lacks_input
   | repeated(u16)
   | one_too_many
@@ -26,11 +26,8 @@ fn bits_text(bits: u16) -> Text { "0x{Int(bits).hex(4)}" }
 
 fn LineProblem.message(self) -> Text {
   match self {
-    :malformed => "expected RESULT or INPUT RESULT, each of one to four hex digits"
-    :cut_off => "the last number may have been cut off, since it has fewer than four digits "
-      + "and no space, tab or line break after it"
-    :cr_in_comment => "its comment has a CR that no LF follows"
-    :has_input => "expected RESULT alone, as on the lines before it"
+    :flawed(flaw) => flaw.message("expected RESULT or INPUT RESULT")
+    :unexpected_input => "expected RESULT alone, as on the lines before it"
     :lacks_input => "expected INPUT RESULT, as on the lines before it"
     :repeated(input) => "input {bits_text(input)} already has a result"
     :one_too_many => "there are more than 65,536 results"
@@ -88,11 +85,11 @@ type Given { results: List<u16?>, count: Size = 0, has_inputs: Bool = false }
   where results.size == pattern_count
 
 fn Given.add(edit self, line: [u8]) {
-  numbers = numbers_on(line)
+  numbers = numbers_on(line) catch flaw { fail LineProblem.flawed(flaw) }
   returned = numbers.last() else return
   has_input = numbers.size == 2
   if @count > 0 and has_input != @has_inputs {
-    fail if has_input { LineProblem.has_input } else { LineProblem.lacks_input }
+    fail if has_input { LineProblem.unexpected_input } else { LineProblem.lacks_input }
   }
 
   input = if has_input { numbers[0] } else { u16.of(@count) else fail LineProblem.one_too_many }
@@ -102,7 +99,7 @@ fn Given.add(edit self, line: [u8]) {
   @has_inputs = has_input
 }
 
-pub fn parse_text(text: [u8]) -> Results {
+pub fn parse(text: [u8]) -> Results {
   claim never panics
   spec lines = lines_of(text)
   claim succeeds
@@ -173,36 +170,4 @@ pub fn parse_text(text: [u8]) -> Results {
   }
 
   given.results.map(each => each else panic("none is missing"))
-}
-
-// A good file that's cut off at any byte is refused, or gives just what all of it gave.
-pub proof fn cutting_changes_no_result(whole: [u8], size: Size, run: Results, cut_run: Results) {
-  require size <= whole.size
-  require parse_text(whole) returns results and results == run
-  require parse_text(whole[..size]) returns results and results == cut_run
-
-  claim cut_run == run
-
-  (kept, lines) = (lines_of(whole[..size]), lines_of(whole))
-  prove every at, line in lines { is_well_formed(line) } by { prove not is_bad(lines, at) }
-  prove every at, line in kept { is_well_formed(line) } by { prove not is_bad(kept, at) }
-  result_line.cutting_changes_no_number(whole, whole[..size])
-  prove is_given_before(kept, kept.size, 0) and is_given_before(kept, kept.size, 1)
-
-  // The last line can't have lost its result and kept its input, since it's like an earlier line.
-  prove every at, line in kept {
-    if has_result(line) { values_on(line) == values_on(lines[at]) }
-  }
-
-  prove every at, line in kept {
-    if has_result(line) { input_on(kept, at) == input_on(lines, at) }
-  }
-
-  prove every input in 0..65_536 { cut_run[input] == run[input] } by {
-    prove every at, line in kept {
-      if gives(kept, at, input) { cut_run[input] == run[input] }
-    } by {
-      prove values_on(line) == values_on(lines[at])
-    }
-  }
 }
