@@ -2,7 +2,6 @@
 import cli
 import io
 import json
-import system
 import unicode
 import ./comparison { Comparison, has_regression }
 import ./kernels { Kernel }
@@ -10,9 +9,8 @@ import ./limits { Limits }
 import ./raw_file { WrongSize }
 import ./reference { Function }
 import ./render
-import ./text_file { BadResults }
+import ./text_file { Gaps, Given, is_given_in, is_part_of }
 import ./result_line { lines_of }
-import ./shards { Shards, has_input, is_part_of }
 import ./sweep { Results, Sweep }
 
 // Runs a half-float kernel on all 65,536 inputs, and reports its errors in units in the last place.
@@ -68,10 +66,10 @@ NotAReport is Shown {
   fn text(self) -> LogLine { "{@path} isn't a saved report: {@reason}" }
 }
 
-data NotResults { source: Text, reason: Text }
+data NotResults { source: Text, reason: LogLine }
 
 NotResults is Shown {
-  fn text(self) -> LogLine { "{@source}: {system.unquoted_line(@reason)}" }
+  fn text(self) -> LogLine { "{@source}: {@reason}" }
 }
 
 fn print_help(lines: [LogLine]) {
@@ -164,25 +162,25 @@ fn read_results(file: cli.FileOrDash, is_raw: Bool) -> Results {
   source = source_name(file)
   contents = read_input(file.path()) catch e {
     if is_raw and e.cause.reason is :too_large {
-      fail NotResults { source, reason: WrongSize.more_than(max_file_bytes).message() }
+      fail NotResults { source, reason: "{WrongSize.more_than(max_file_bytes)}" }
     }
 
     fail e
   }
 
   if is_raw {
-    raw_file.parse(contents) catch e { fail NotResults { source, reason: e.message() } }
+    raw_file.parse(contents) catch e { fail NotResults { source, reason: "{e}" } }
   } else {
-    text_file.parse(contents) catch e { fail NotResults { source, reason: e.message() } }
+    text_file.parse(contents) catch e { fail NotResults { source, reason: "{e}" } }
   }
 }
 
 spec fn is_in_some_file(input: Int) -> Bool {
-  any read_input(_) returned contents { has_input(lines_of(contents), input) }
+  any read_input(_) returned contents { is_given_in(lines_of(contents), input) }
 }
 
 spec fn are_parts_of(run: [u16]) -> Bool {
-  every read_input(_) returned contents { is_part_of(lines_of(contents), run) }
+  every read_input(_) returned contents { is_part_of(lines_of(contents), run, :several_files) }
 }
 
 // Holds one file in memory at a time, and stops at the first that's bad or can't be read.
@@ -192,8 +190,8 @@ fn read_shards(files: [cli.FileOrDash]) -> Results {
     files.get(read_input.calls.size) is some(file) and path == file.path()
   }
 
-  claim if succeeds or fails BadResults.in_no_file(_, _) { read_input.calls.size == files.size }
-  claim before read_input(_) { not read_input failed _ and not Shards.add failed _ }
+  claim if succeeds or fails Gaps(_) { read_input.calls.size == files.size }
+  claim before read_input(_) { not read_input failed _ and not Given.add_file failed _ }
 
   // No result is dropped, so two that disagree are refused, and none is guessed.
   claim if succeeds { are_parts_of(result) }
@@ -209,7 +207,7 @@ fn read_shards(files: [cli.FileOrDash]) -> Results {
     }
   }
 
-  claim if fails BadResults.in_no_file(count, lowest) {
+  claim if fails Gaps { count, lowest, .. } {
     count == range_list(0, 65_536).count(input => not is_in_some_file(input))
       and not is_in_some_file(lowest)
       and every input in 0..Int(lowest) { is_in_some_file(input) }
@@ -222,29 +220,29 @@ fn read_shards(files: [cli.FileOrDash]) -> Results {
   claim fails
     == (io.read failed _
       or io.read_stdin failed _
-      or Shards.add failed _
-      or Shards.results failed _)
+      or Given.add_file failed _
+      or Given.finish failed _)
 
-  var shards = Shards()
+  var given = Given(:several_files)
   for at, file in files {
-    invariant read_input.calls.size == at
+    invariant read_input.calls.size == at and given.spread is :several_files
     invariant every input in 0..65_536 {
-      (shards.given[input] is not none) == is_in_some_file(input)
+      (given.results[input] is not none) == is_in_some_file(input)
     }
 
-    invariant every run: Results { shards.fit(run) == are_parts_of(run) }
+    invariant every run: Results { given.fit(run) == are_parts_of(run) }
     invariant every io.read(_, _) returned contents { contents.size <= 16 * 1024 * 1024 }
     invariant every io.read_stdin(_) returned contents { contents.size <= 16 * 1024 * 1024 }
     invariant not io.read failed _ and not io.read_stdin failed _
 
     source = source_name(file)
     contents = read_input(file.path())
-    shards.add(Frozen.of(source), contents) catch e {
-      fail NotResults { source, reason: e.message() }
+    given.add_file(Frozen.of(source), contents) catch e {
+      fail NotResults { source, reason: "{e}" }
     }
   }
 
-  shards.results()
+  given.finish()
 }
 
 fn read_sweep(function: Function, input: MeasureOptions) -> Sweep {
@@ -342,9 +340,8 @@ fn run(command: Command) -> u8 {
       or io.read failed _
       or io.read_stdin failed _
       or raw_file.parse failed _
-      or text_file.parse failed _
-      or Shards.add failed _
-      or Shards.results failed _
+      or Given.add_file failed _
+      or Given.finish failed _
       or Sweep.decode failed _
       or Comparison.of failed _
       or io.save failed _
@@ -355,9 +352,8 @@ fn run(command: Command) -> u8 {
       or io.read failed _
       or io.read_stdin failed _
       or raw_file.parse failed _
-      or text_file.parse failed _
-      or Shards.add failed _
-      or Shards.results failed _ {
+      or Given.add_file failed _
+      or Given.finish failed _ {
     io.save never called and io.write_stdout never called
   }
 

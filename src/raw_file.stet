@@ -1,4 +1,5 @@
 // Reads a run's results from a file that has just their bytes.
+import system
 import ./sweep { Results, pattern_count }
 
 const raw_size = 2 * pattern_count
@@ -7,13 +8,15 @@ pub type WrongSize =
   | exactly(bytes: Size)
   | more_than(bytes: Size)  // a file that wasn't read to its end
 
-pub fn WrongSize.message(self) -> Text {
-  found = match self {
-    :exactly(bytes) => bytes.with_commas()
-    :more_than(bytes) => "more than {bytes.with_commas()}"
-  }
+pub WrongSize is Shown {
+  fn text(self) -> LogLine {
+    found = match self {
+      :exactly(bytes) => bytes.with_commas()
+      :more_than(bytes) => "more than {bytes.with_commas()}"
+    }
 
-  "expected {raw_size.with_commas()} bytes, but it has {found}"
+    system.unquoted_line("expected {raw_size.with_commas()} bytes, but it has {found}")
+  }
 }
 
 pub fn parse(raw: [u8]) -> Results {
