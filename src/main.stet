@@ -1,17 +1,16 @@
-// The command line. This is the only module that reads, writes or prints.
+// The command line. This is the only module that writes or prints, and only reading.stet reads.
 import cli
 import io
-import json
 import unicode
 import ./comparison { Comparison, has_regression }
 import ./kernels { Kernel }
 import ./limits { Limits }
-import ./raw_file { WrongSize }
+import ./raw_file
+import ./reading { Files, load, read_sweep }
 import ./reference { Function }
 import ./render
-import ./text_file { Gaps, Given, is_given_in, is_part_of }
-import ./result_line { lines_of }
-import ./sweep { Results, Sweep }
+import ./text_file { Given }
+import ./sweep { Sweep }
 
 // Runs a half-float kernel on all 65,536 inputs, and reports its errors in units in the last place.
 type Command =
@@ -29,8 +28,6 @@ data MeasureOptions {
   where not raw or files.size == 1, "--raw takes only one FILE",
     files.count(file => file.path() is none) <= 1, "only one FILE may be -"
 
-type Files = List<cli.FileOrDash> where it.size > 0
-
 data ReportOptions {
   save: cli.File?,    // also save the report as JSON, with every result
   limit: LimitLists,  // exit 1 if an error is over these ulp, as in normal=1,nans=any,0
@@ -46,31 +43,6 @@ ReportOptions is cli.Cli { save as "--save FILE", limit as "--limit LIST" }
 const exit_regression: u8 = 1
 const exit_over_limits: u8 = 1
 const exit_trouble: u8 = 2
-
-// A saved report or a file of results is under 1 MB. This leaves room for padding and comments.
-const max_file_bytes = 16 * 1024 * 1024
-
-const stdin_name = "stdin"
-
-data Unreadable { cause: io.Error }
-
-Unreadable is Shown {
-  fn text(self) -> LogLine {
-    if @cause.reason is :too_large { "{@cause.path}: it's over 16 MiB" } else { "{@cause}" }
-  }
-}
-
-data NotAReport { path: Path, reason: json.Error }
-
-NotAReport is Shown {
-  fn text(self) -> LogLine { "{@path} isn't a saved report: {@reason}" }
-}
-
-data NotResults { source: Text, reason: LogLine }
-
-NotResults is Shown {
-  fn text(self) -> LogLine { "{@source}: {@reason}" }
-}
 
 fn print_help(lines: [LogLine]) {
   // cli says this of every list, and --limit is only a list so that a repeat can be refused.
@@ -124,163 +96,6 @@ fn report_on(sweep: Sweep, save_to: Path?, limits: Limits?) -> u8 {
   if held.count_over(sweep.measurements()) > 0 { exit_over_limits } else { 0 }
 }
 
-// Reads standard input if there's no path.
-fn read_input(path: Path?) -> List<u8> {
-  claim if succeeds {
-    match path {
-      some(file) => any io.read(from, _) returned contents { from == file and contents == result }
-      none => any io.read_stdin(_) returned contents { contents == result }
-    }
-  }
-
-  if path is some(file) {
-    return io.read(file, max_bytes: max_file_bytes) catch cause { fail Unreadable { cause } }
-  }
-
-  io.read_stdin(max_bytes: max_file_bytes) catch cause {
-    fail Unreadable { cause: io.Error { ..cause, path: stdin_name } }
-  }
-}
-
-fn source_name(file: cli.FileOrDash) -> Text {
-  if file.path() is none { stdin_name } else { file.text() }
-}
-
-fn kernel_name(files: Files) -> Text {
-  first = source_name(files[0])
-  if files.size == 1 { first } else { "{first} and {(files.size - 1).with_commas()} more" }
-}
-
-fn read_results(file: cli.FileOrDash, is_raw: Bool) -> Results {
-  claim if succeeds {
-    any read_input(path) returned contents {
-      path == file.path()
-        and result == if is_raw { raw_file.parse(contents) } else { text_file.parse(contents) }
-    }
-  }
-
-  source = source_name(file)
-  contents = read_input(file.path()) catch e {
-    if is_raw and e.cause.reason is :too_large {
-      fail NotResults { source, reason: "{WrongSize.more_than(max_file_bytes)}" }
-    }
-
-    fail e
-  }
-
-  if is_raw {
-    raw_file.parse(contents) catch e { fail NotResults { source, reason: "{e}" } }
-  } else {
-    text_file.parse(contents) catch e { fail NotResults { source, reason: "{e}" } }
-  }
-}
-
-spec fn is_in_some_file(input: Int) -> Bool {
-  any read_input(_) returned contents { is_given_in(lines_of(contents), input) }
-}
-
-spec fn are_parts_of(run: [u16]) -> Bool {
-  every read_input(_) returned contents { is_part_of(lines_of(contents), run, :several_files) }
-}
-
-// Holds one file in memory at a time, and stops at the first that's bad or can't be read.
-fn read_shards(files: [cli.FileOrDash]) -> Results {
-  // Each file is read once, in the order given.
-  claim before read_input(path) {
-    files.get(read_input.calls.size) is some(file) and path == file.path()
-  }
-
-  claim if succeeds or fails Gaps(_) { read_input.calls.size == files.size }
-  claim before read_input(_) { not read_input failed _ and not Given.add_file failed _ }
-
-  // No result is dropped, so two that disagree are refused, and none is guessed.
-  claim if succeeds { are_parts_of(result) }
-
-  claim if succeeds {
-    every input in 0..65_536 { is_in_some_file(input) }
-  }
-
-  // Parts that cover a run give that run, however they overlap and in whatever order they come.
-  claim every run: Results {
-    if are_parts_of(run) and every input in 0..65_536 { is_in_some_file(input) } {
-      fails Unreadable or (succeeds and result == run)
-    }
-  }
-
-  claim if fails Gaps { count, lowest, .. } {
-    count == range_list(0, 65_536).count(input => not is_in_some_file(input))
-      and not is_in_some_file(lowest)
-      and every input in 0..Int(lowest) { is_in_some_file(input) }
-  }
-
-  // The claims on `run` need these, since its proof doesn't follow the loop.
-  claim every io.read(_, _) returned contents { contents.size <= 16 * 1024 * 1024 }
-  claim every io.read_stdin(_) returned contents { contents.size <= 16 * 1024 * 1024 }
-  claim (fails Unreadable) == (io.read failed _ or io.read_stdin failed _)
-  claim fails
-    == (io.read failed _
-      or io.read_stdin failed _
-      or Given.add_file failed _
-      or Given.finish failed _)
-
-  var given = Given(:several_files)
-  for at, file in files {
-    invariant read_input.calls.size == at and given.spread is :several_files
-    invariant every input in 0..65_536 {
-      (given.results[input] is not none) == is_in_some_file(input)
-    }
-
-    invariant every run: Results { given.fit(run) == are_parts_of(run) }
-    invariant every io.read(_, _) returned contents { contents.size <= 16 * 1024 * 1024 }
-    invariant every io.read_stdin(_) returned contents { contents.size <= 16 * 1024 * 1024 }
-    invariant not io.read failed _ and not io.read_stdin failed _
-
-    source = source_name(file)
-    contents = read_input(file.path())
-    given.add_file(Frozen.of(source), contents) catch e {
-      fail NotResults { source, reason: "{e}" }
-    }
-  }
-
-  given.finish()
-}
-
-fn read_sweep(function: Function, input: MeasureOptions) -> Sweep {
-  claim if succeeds {
-    result.function == function
-      and if input.files is [file] {
-        result.kernel == (input.name else source_name(file))
-          and any read_results(from, is_raw) returned results {
-            identical(from, file) and is_raw == input.raw and results == result.results
-          }
-      } else {
-        result.kernel == (input.name else kernel_name(input.files))
-          and any read_shards(from) returned results {
-            identical(from, input.files) and results == result.results
-          }
-      }
-  }
-
-  kernel = input.name else kernel_name(input.files)
-  results = if input.files is [file] {
-    read_results(file, input.raw)
-  } else {
-    read_shards(input.files)
-  }
-
-  Sweep { kernel, function, results }
-}
-
-fn load(path: Path) -> Sweep {
-  claim never panics
-  claim if succeeds {
-    any io.read(from, _) returned contents { from == path and Sweep.decode(contents) == result }
-  }
-
-  saved = read_input(path)
-  Sweep.decode(saved) catch reason { fail NotAReport { path, reason } }
-}
-
 fn compare_reports(earlier: Sweep, later: Sweep) -> u8 {
   claim never panics
   claim if succeeds {
@@ -306,9 +121,13 @@ fn run(command: Command) -> u8 {
       :check(kernel, options) => parse_limits(options.limit) returns limits
         and is_verdict(Sweep.of(kernel), limits, io.printed(), result)
         and report_on(Sweep.of(kernel), options.save?.path(), limits) returned _
-      :measure(function, input, options) => any read_sweep(asked, from) returned sweep {
+      :measure(function, input, options) => any read_sweep(
+        asked, files, is_raw, name,
+      ) returned sweep {
         asked == function
-          and identical(from, input)
+          and identical(files, input.files)
+          and is_raw == input.raw
+          and name == input.name
           and parse_limits(options.limit) returns limits
           and is_verdict(sweep, limits, io.printed(), result)
           and report_on(sweep, options.save?.path(), limits) returned _
@@ -370,7 +189,8 @@ fn run(command: Command) -> u8 {
     }
     :measure(function, input, options) => {
       limits = parse_limits(options.limit)
-      report_on(read_sweep(function, input), options.save?.path(), limits)
+      sweep = read_sweep(function, input.files, input.raw, input.name)
+      report_on(sweep, options.save?.path(), limits)
     }
     :compare(first, second) => {
       (earlier, later) = (load(first.path()), load(second.path()))
