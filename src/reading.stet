@@ -11,15 +11,21 @@ import ./text_file { Gaps, Given, is_given_in, is_part_of }
 pub type Files = List<cli.FileOrDash> where it.size > 0
 
 // A saved report or a file of results is under 1 MB. This leaves room for padding and comments.
-const max_file_bytes = 16 * 1024 * 1024
+const max_file_mib = 16
+const max_file_bytes = max_file_mib * 1024 * 1024
 
 const stdin_name = "stdin"
 
-data Unreadable { cause: io.Error }
+data Unreadable { cause: io.Error, is_raw: Bool }
 
 Unreadable is Shown {
   fn text(self) -> LogLine {
-    if @cause.reason is :too_large { "{@cause.path}: it's over 16 MiB" } else { "{@cause}" }
+    if @cause.reason is not :too_large { return "{@cause}" }
+    if @is_raw {
+      return "{@cause.path}: {WrongSize.more_than(max_file_bytes)}"
+    }
+
+    "{@cause.path}: it's over {max_file_mib} MiB"
   }
 }
 
@@ -35,8 +41,9 @@ NotResults is Shown {
   fn text(self) -> LogLine { "{@source}: {@reason}" }
 }
 
-// Reads standard input if there's no path.
-fn read_input(path: Path?) -> List<u8> {
+// Reads standard input if there's no path. `is_raw` only chooses the words for a file that's too
+// large.
+fn read_input(path: Path?, is_raw: Bool = false) -> List<u8> {
   claim if succeeds {
     match path {
       some(file) => any io.read(from, _) returned contents { from == file and contents == result }
@@ -45,11 +52,13 @@ fn read_input(path: Path?) -> List<u8> {
   }
 
   if path is some(file) {
-    return io.read(file, max_bytes: max_file_bytes) catch cause { fail Unreadable { cause } }
+    return io.read(file, max_bytes: max_file_bytes) catch cause {
+      fail Unreadable { cause, is_raw }
+    }
   }
 
   io.read_stdin(max_bytes: max_file_bytes) catch cause {
-    fail Unreadable { cause: io.Error { ..cause, path: stdin_name } }
+    fail Unreadable { cause: io.Error { ..cause, path: stdin_name }, is_raw }
   }
 }
 
@@ -64,21 +73,14 @@ fn kernel_name(files: Files) -> Text {
 
 fn read_results(file: cli.FileOrDash, is_raw: Bool) -> Results {
   claim if succeeds {
-    any read_input(path) returned contents {
+    any read_input(path, _) returned contents {
       path == file.path()
         and result == if is_raw { raw_file.parse(contents) } else { text_file.parse(contents) }
     }
   }
 
   source = source_name(file)
-  contents = read_input(file.path()) catch e {
-    if is_raw and e.cause.reason is :too_large {
-      fail NotResults { source, reason: "{WrongSize.more_than(max_file_bytes)}" }
-    }
-
-    fail e
-  }
-
+  contents = read_input(file.path(), is_raw)
   if is_raw {
     raw_file.parse(contents) catch e { fail NotResults { source, reason: "{e}" } }
   } else {
@@ -87,22 +89,22 @@ fn read_results(file: cli.FileOrDash, is_raw: Bool) -> Results {
 }
 
 spec fn is_in_some_file(input: Int) -> Bool {
-  any read_input(_) returned contents { is_given_in(lines_of(contents), input) }
+  any read_input(_, _) returned contents { is_given_in(lines_of(contents), input) }
 }
 
 spec fn are_parts_of(run: [u16]) -> Bool {
-  every read_input(_) returned contents { is_part_of(lines_of(contents), run, :several_files) }
+  every read_input(_, _) returned contents { is_part_of(lines_of(contents), run, :several_files) }
 }
 
 // Holds one file in memory at a time, and stops at the first that's bad or can't be read.
 fn read_shards(files: [cli.FileOrDash]) -> Results {
   // Each file is read once, in the order given.
-  claim before read_input(path) {
+  claim before read_input(path, _) {
     files.get(read_input.calls.size) is some(file) and path == file.path()
   }
 
   claim if succeeds or fails Gaps(_) { read_input.calls.size == files.size }
-  claim before read_input(_) { not read_input failed _ and not Given.add_file failed _ }
+  claim before read_input(_, _) { not read_input failed _ and not Given.add_file failed _ }
 
   // No result is dropped, so two that disagree are refused, and none is guessed.
   claim if succeeds { are_parts_of(result) }
