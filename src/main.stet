@@ -4,6 +4,7 @@ import io
 import unicode
 import ./comparison { Comparison, has_regression }
 import ./kernels { Kernel }
+import ./limit_option { LimitOption, corrected_help, parse_limits }
 import ./limits { Limits }
 import ./raw_file
 import ./reading { Files, load, read_sweep }
@@ -29,12 +30,9 @@ data MeasureOptions {
     files.count(file => file.path() is none) <= 1, "only one FILE may be -"
 
 data ReportOptions {
-  save: cli.File?,    // also save the report as JSON, with every result
-  limit: LimitLists,  // exit 1 if an error is over these ulp, as in normal=1,nans=any,0
+  save: cli.File?,     // also save the report as JSON, with every result
+  limit: LimitOption,  // exit 1 if an error is over these ulp, as in normal=1,nans=any,0
 }
-
-// A list, since otherwise a second --limit would silently replace the first.
-type LimitLists = List<Text> where it.size <= 1, "was given twice"
 
 Command is cli.Cli
 MeasureOptions is cli.Cli { files as "FILE", name as "--name NAME" }
@@ -45,23 +43,12 @@ const exit_over_limits: u8 = 1
 const exit_trouble: u8 = 2
 
 fn print_help(lines: [LogLine]) {
-  // cli says this of every list, and --limit is only a list so that a repeat can be refused.
-  untrue = " (can be repeated)"
-  io.write_stdout(lines.map(line => line.unquoted().trim_suffix(untrue) + "\n").join(""))
+  io.write_stdout(lines.map(line => corrected_help(line.unquoted()) + "\n").join(""))
 }
 
 fn list_kernels() {
   rows: List<List<Text>> = Kernel.all.map(kernel => [kernel.title(), "{kernel.description}"])
   io.write_stdout(unicode.format_table(rows, []))
-}
-
-fn parse_limits(lists: LimitLists) -> Limits? {
-  claim if succeeds { (result is none) == lists.is_empty() }
-  claim if succeeds {
-    every list in lists { result == Limits.parse(list) }
-  }
-
-  if lists is [list] { Limits.parse(list) } else { none }
 }
 
 // What's printed for a sweep, and the exit code that goes with it.
