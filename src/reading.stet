@@ -120,8 +120,9 @@ fn read_shards(files: [cli.FileOrDash]) -> Results {
     }
   }
 
-  claim if fails Gaps { count, lowest, .. } {
-    count == range_list(0, 65_536).count(input => not is_in_some_file(input))
+  claim if fails Gaps { count, lowest, spread } {
+    spread is :several_files
+      and count == range_list(0, 65_536).count(input => not is_in_some_file(input))
       and not is_in_some_file(lowest)
       and every input in 0..Int(lowest) { is_in_some_file(input) }
   }

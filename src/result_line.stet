@@ -118,7 +118,7 @@ fn may_be_cut_off(content: [u8]) -> Bool {
 
   byte = content.last() else return false
   if byte.is_space() { return false }
-  content.words().last() is some(word) and without_prefix(word).size < 4
+  content.words().list().last() is some(word) and without_prefix(word).size < 4
 }
 
 // Finds the first CR that isn't part of the line's own CRLF.

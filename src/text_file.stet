@@ -180,7 +180,7 @@ pub fn Given.add_file(edit self, source: Frozen<Text>, text: [u8]) {
   spec earlier_places = (old @places)
   claim @spread == spread
   claim succeeds == every at in 0..lines.size { not is_refused(lines, at, spread, earlier) }
-  claim succeeds or fails BadLine
+  claim succeeds or (fails BadLine { spread: worded_for, .. } and worded_for == spread)
   claim if fails BadLine { number, .. } {
     is_refused(lines, number - 1, spread, earlier)
       and every at in 0..number - 1 { not is_refused(lines, at, spread, earlier) }
@@ -272,7 +272,7 @@ pub fn Given.finish(self) -> Results {
   claim never panics
   claim succeeds == every input in 0..65_536 { @results[input] is not none }
   claim if succeeds { @fit(result) }
-  claim succeeds or fails Gaps
+  claim succeeds or (fails Gaps { spread, .. } and spread == @spread)
   claim if fails Gaps { count, lowest, .. } {
     count == range_list(0, 65_536).count(input => @results[input] is none)
       and @results[lowest] is none
@@ -313,7 +313,7 @@ pub fn parse(text: [u8]) -> Results {
   }
 
   // A refusal gives the first bad line, or failing that, what's missing.
-  claim succeeds or fails BadLine or fails Gaps
+  claim succeeds or fails BadLine { spread: :one_file, .. } or fails Gaps { spread: :one_file, .. }
   claim if fails BadLine { number, .. } {
     is_bad(lines, number - 1, :one_file)
       and every at in 0..number - 1 { not is_bad(lines, at, :one_file) }
@@ -326,6 +326,9 @@ pub fn parse(text: [u8]) -> Results {
       and not is_given_before(lines, lines.size, lowest)
       and every input in 0..Int(lowest) { is_given_before(lines, lines.size, input) }
   }
+
+  // The claims on main's `run` go by these two calls, for one file as for several.
+  claim fails == (Given.add_file failed _ or Given.finish failed _)
 
   var given = Given(:one_file)
   given.add_file(Frozen.of(""), text)  // No place is kept, so it needs no name.
