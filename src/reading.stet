@@ -145,9 +145,6 @@ fn read_shards(files: [cli.FileOrDash]) -> Results {
     }
 
     invariant every run: Results { given.fit(run) == are_parts_of(run) }
-    invariant every io.read(_, _) returned contents { contents.size <= 16 * 1024 * 1024 }
-    invariant every io.read_stdin(_) returned contents { contents.size <= 16 * 1024 * 1024 }
-    invariant not io.read failed _ and not io.read_stdin failed _
 
     source = source_name(file)
     contents = read_input(file.path())

@@ -60,6 +60,8 @@ proof fn cutting_a_line_changes_no_number(line: [u8], kept: [u8]) {
   words = content_of(line).word_list()
   prove every at, word in content_of(kept).word_list() { word == words[at] } by {
     prove is_number(words[at])
+
+    // A word that may have been cut already has four digits, and no number has more.
     prove word == words[at] or digits_of(word).size == 4
   }
 }
