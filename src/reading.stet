@@ -16,16 +16,16 @@ const max_file_bytes = max_file_mib * 1024 * 1024
 
 const stdin_name = "stdin"
 
-data Unreadable { cause: io.Error, is_raw: Bool }
+// `raw_name` is set for raw results. If those are too large, it's told as any other wrong size is.
+data Unreadable { cause: io.Error, raw_name: Text? }
 
 Unreadable is Shown {
   fn text(self) -> LogLine {
-    if @cause.reason is not :too_large { return "{@cause}" }
-    if @is_raw {
-      return "{@cause.path}: {WrongSize.more_than(max_file_bytes)}"
+    match (@cause.reason, @raw_name) {
+      (:too_large, some(name)) => "{name}: {WrongSize.more_than(max_file_bytes)}"
+      (:too_large, none) => "{@cause.path}: it's over {max_file_mib} MiB"
+      else => "{@cause}"
     }
-
-    "{@cause.path}: it's over {max_file_mib} MiB"
   }
 }
 
@@ -41,9 +41,8 @@ NotResults is Shown {
   fn text(self) -> LogLine { "{@source}: {@reason}" }
 }
 
-// Reads standard input if there's no path. `is_raw` only chooses the words for a file that's too
-// large.
-fn read_input(path: Path?, is_raw: Bool = false) -> List<u8> {
+// Reads standard input if there's no path.
+fn read_input(path: Path?, raw_name: Text? = none) -> List<u8> {
   claim if succeeds {
     match path {
       some(file) => any io.read(from, _) returned contents { from == file and contents == result }
@@ -53,12 +52,12 @@ fn read_input(path: Path?, is_raw: Bool = false) -> List<u8> {
 
   if path is some(file) {
     return io.read(file, max_bytes: max_file_bytes) catch cause {
-      fail Unreadable { cause, is_raw }
+      fail Unreadable { cause, raw_name }
     }
   }
 
   io.read_stdin(max_bytes: max_file_bytes) catch cause {
-    fail Unreadable { cause: io.Error { ..cause, path: stdin_name }, is_raw }
+    fail Unreadable { cause: io.Error { ..cause, path: stdin_name }, raw_name }
   }
 }
 
@@ -80,10 +79,11 @@ fn read_results(file: cli.FileOrDash, is_raw: Bool) -> Results {
   }
 
   source = source_name(file)
-  contents = read_input(file.path(), is_raw)
   if is_raw {
+    contents = read_input(file.path(), raw_name: source)
     raw_file.parse(contents) catch e { fail NotResults { source, reason: "{e}" } }
   } else {
+    contents = read_input(file.path())
     text_file.parse(contents) catch e { fail NotResults { source, reason: "{e}" } }
   }
 }

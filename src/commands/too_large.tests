@@ -29,3 +29,11 @@ test "whatever is over 16 MiB is refused with its name and the bound" with scena
     expect read_file("a.json") is none
   })
 }
+
+test "a raw file that's too large is named as typed, as for any other wrong size" with scenarios {
+  with_tool(() => {
+    write_file("r.bin", " ".repeat(16 * 1024 * 1024 + 1))
+    expect run_command("measure exp ././r.bin --raw")
+      == refusal(`"././r.bin": expected 131,072 bytes, but it has more than 16,777,216`)
+  })
+}
