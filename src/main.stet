@@ -10,8 +10,8 @@ import ./raw_file
 import ./reading { Files, load, read_sweep }
 import ./reference { Function }
 import ./render
-import ./text_file { Given }
 import ./sweep { Sweep }
+import ./text_file { Given }
 
 // Runs a half-float kernel on all 65,536 inputs, and reports its errors in units in the last place.
 type Command =

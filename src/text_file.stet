@@ -171,6 +171,7 @@ fn Given.add_line(edit self, line: [u8], source: Frozen<Text>, number: Size, edi
 }
 
 pub fn Given.add_file(edit self, source: Frozen<Text>, text: [u8]) {
+  // A clash is shown with its place, so a Given that keeps none can't take a second file.
   proved require @spread is :several_files or every each in @results { each is none }
 
   claim never panics
