@@ -111,15 +111,15 @@ Add a kernel to src/kernels.stet, as a function from one half float to another. 
 A new function goes in src/reference.stet and test/model.py. Saved reports name their function, so then run `stet accept`, and commit what it writes. NOTES.md has the rules that a change must keep.
 
 ## What's proved
-These hold for any results that a kernel returns or a file holds. What they say of a command holds unless it stops with 2.
+These hold for any results that a kernel returns or a file holds. What they say of a command holds unless it stops with 2, for one of the reasons under "Trouble".
 - **Errors.** An error is 0 ulp exactly when the result is the right answer, or both are NaNs. Any other error is as the top of this page says.
 - **Reports.** Each input is counted once, in its own section. The worst error that's printed, overall and for each section, belongs to a real input, and no input there has a larger one.
-- **Files.** Results are accepted exactly when they follow the rules above, and none is guessed, dropped or shifted. Text is otherwise refused at its first bad line, or else with the right count of missing inputs and the lowest of them.
+- **Files.** Once files have been read, their results are accepted exactly when their contents follow the rules above, and none is guessed, dropped or shifted. Text is otherwise refused at its first bad line, or else with the right count of missing inputs and the lowest of them.
 - **Cut and split logs.** A good log that's cut off at any byte is refused, or gives only results that the whole log has. However a good file of pairs is split just after its line breaks, the parts give the results of the whole.
 - **Limits.** With limits, a command exits with 1 if some input is over its section's limit, and with 0 if none is.
-- **Comparisons.** `compare` exits with 1 if some input's error has grown, and with 0 if none has. No regression that it leaves out has a larger error than one that it lists.
+- **Comparisons.** `compare` exits with 1 if some input's error has grown, and with 0 if none has. Of the inputs that got worse, none that it leaves out has a larger error than one that it lists.
 - **Saving.** `--save` saves the results that were measured, in a form that `compare` reads back unchanged. No command changes any other file.
-- **Trouble.** A command whose limits or input are refused exits with 2, and saves and reports nothing. Lost output exits with 2 too. Parsing a damaged log or report can't crash.
+- **Trouble.** A command exits with 2 exactly when its arguments or its input are refused, or it can't read, save or print. If its limits or its results are refused, it saves and reports nothing. Parsing a damaged log or report can't crash.
 
 ## What's only tested
 - The right answer is the correctly rounded value. test/model.py checks every input of each function against a 50-digit model, and also checks whole reports, verdicts and comparisons.
